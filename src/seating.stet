@@ -1,0 +1,98 @@
+// The seating plan: who sits where, and who came with whom. It doesn't change during a ceremony.
+import random
+
+pub const row_count = 5
+pub const row_size = 10
+pub const seat_count = row_count * row_size
+
+// A laugh runs through a party by itself, so a large party would be an uproar that nobody can stop.
+const max_party_size = 4
+const friendship_chance = 0.4
+const honker_count = 7
+
+const names = """
+  Ada Agnes Amir Basil Bea Boris Cecil Chidi Cleo Cyril Dev Dot Edna Elif Enid Felix Fern Gus Hana
+  Hugo Ida Igor Ines Ivy Jun Kofi Lars Leila Mabel Maud Mei Milo Nigel Noor Olga Omar Otto Pearl
+  Percy Priya Quinn Ravi Rosa Sybil Tariq Una Vera Wilf Yuki Zora
+  """
+
+// Seats are numbered from left to right, starting with the front row.
+pub type Seat = Int where 0 <= it < seat_count
+
+pub table Direction | rows: Int | columns: Int {
+  left              | 0         | -1
+  right             | 0         | 1
+  up                | -1        | 0
+  down              | 1         | 0
+}
+
+pub fn row_of(seat: Seat) -> Int { seat / row_size }
+
+pub fn column_of(seat: Seat) -> Int { seat % row_size }
+
+// The number of hops from one seat to the other.
+pub fn distance(a: Seat, b: Seat) -> Int {
+  (row_of(a) - row_of(b)).abs() + (column_of(a) - column_of(b)).abs()
+}
+
+// Returns none at the edge of the hall.
+pub fn neighbor(seat: Seat, direction: Direction) -> Seat? {
+  claim if result is some(other) { distance(seat, other) == 1 }
+
+  row = row_of(seat) + direction.rows
+  column = column_of(seat) + direction.columns
+  if 0 <= row < row_count and 0 <= column < row_size { row * row_size + column } else { none }
+}
+
+pub data Guest {
+  name: Text,
+  party: Int,               // Guests who came together have the same number.
+  is_honker: Bool = false,  // A honker's laugh is twice as loud.
+}
+
+pub data Seating { guests: List<Guest> } where guests.size == seat_count
+
+pub fn Seating.new(seed: Int) -> Seating {
+  var rng = random.new(seed)
+  var guests = names.words().map(name => Guest { name, party: 0 })
+  rng.shuffle(edit guests)
+  for index, edit guest in guests {
+    guest.party = index
+    guest.is_honker = index < honker_count
+  }
+
+  rng.shuffle(edit guests)  // This scatters the honkers.
+  var seating = Seating { guests }, pairs = neighboring_pairs()
+  rng.shuffle(edit pairs)
+  for (a, b) in pairs {
+    if rng.chance(friendship_chance) { seating.join_parties_if_small(a, b) }
+  }
+
+  seating
+}
+
+// Friends are neighbors who came in the same party.
+pub fn Seating.are_friends(self, a: Seat, b: Seat) -> Bool {
+  distance(a, b) == 1 and @guests[a].party == @guests[b].party
+}
+
+fn Seating.join_parties_if_small(edit self, a: Seat, b: Seat) {
+  (kept, joining) = (@guests[a].party, @guests[b].party)
+  if @guests.count(guest => guest.party == kept or guest.party == joining) > max_party_size {
+    return
+  }
+
+  for edit guest in @guests {
+    if guest.party == joining { guest.party = kept }
+  }
+}
+
+fn neighboring_pairs() -> List<(Seat, Seat)> {
+  var pairs = List<(Seat, Seat)>()
+  for seat in 0..seat_count {
+    if neighbor(seat, :right) is some(other) { pairs.push((seat, other)) }
+    if neighbor(seat, :down) is some(other) { pairs.push((seat, other)) }
+  }
+
+  pairs
+}
