@@ -1,0 +1,143 @@
+// The audience: everyone's mood, and the record of who caught the giggle from whom.
+import ./ceremony { Beat }
+import ./mood { Giggle, Mood }
+import ./seating { Direction, Seat, Seating, distance, neighbor, seat_count }
+
+// `source` is the position in the record of the laugh that caused this one.
+pub data Laugh { seat: Seat, began: Beat, source: Size? }
+
+pub type Hall {
+  pub readonly seating: Seating,
+  pub readonly moods: [Mood; seat_count],
+  pub readonly laughs: List<Laugh>,
+}
+  // The record is one tree: each laugh but the first has a source, which is an earlier laugh.
+  claim @laughs.size > 0
+  claim every index, laugh in @laughs {
+    if laugh.source is some(source) { source < index } else { index == 0 }
+  }
+
+  // Every giggle is in the record, under the right seat.
+  claim every seat in 0..seat_count {
+    if @moods[seat] is :giggling(giggle) {
+      giggle.laugh < @laughs.size and @laughs[giggle.laugh].seat == seat
+    }
+  }
+
+  claim every method { keeps_the_record(old self, self) }
+  claim every method { sources_were_giggling(old self, self) }
+  claim every method { records_each_new_giggle(old self, self) }
+  claim every method { spares_the_recovering(old self, self) }
+
+pub spec fn has_laugh(mood: Mood, laugh: Int) -> Bool {
+  mood is :giggling(giggle) and giggle.laugh == laugh
+}
+
+// What has been recorded never changes.
+pub spec fn keeps_the_record(was: Hall, now: Hall) -> Bool {
+  was.laughs.size <= now.laughs.size
+    and every index in 0..was.laughs.size { now.laughs[index] == was.laughs[index] }
+}
+
+// The source of each new laugh is a laugh that a neighbor was still in the middle of.
+pub spec fn sources_were_giggling(was: Hall, now: Hall) -> Bool {
+  every index in was.laughs.size..now.laughs.size {
+    now.laughs[index].source is some(source)
+      and source < was.laughs.size
+      and has_laugh(was.moods[was.laughs[source].seat], source)
+      and distance(was.laughs[source].seat, now.laughs[index].seat) == 1
+  }
+}
+
+// New giggles and new entries in the record match one to one.
+pub spec fn records_each_new_giggle(was: Hall, now: Hall) -> Bool {
+  (every index in was.laughs.size..now.laughs.size {
+    has_laugh(now.moods[now.laughs[index].seat], index)
+  })
+    and every seat in 0..seat_count {
+      if now.moods[seat] is :giggling(giggle) {
+        has_laugh(was.moods[seat], giggle.laugh)
+          or (was.moods[seat] is :calm and giggle.laugh >= was.laughs.size)
+      }
+    }
+}
+
+// A stony guest doesn't start giggling, and recovers by no more than a beat.
+pub spec fn spares_the_recovering(was: Hall, now: Hall) -> Bool {
+  every seat in 0..seat_count {
+    if was.moods[seat] is :stony(before) {
+      match now.moods[seat] {
+        :giggling(_) => false
+        :stony(left) => left >= before - 1
+        :calm => before <= 1
+      }
+    }
+  }
+}
+
+pub fn Hall.new(take seating: Seating, first: Seat) -> Hall {
+  var moods = [Mood.calm; seat_count]
+  moods[first] = :giggling(Giggle.new(0))
+  Hall { seating, moods, laughs: [Laugh { seat: first, began: 0, source: none }] }
+}
+
+pub fn Hall.giggler_count(self) -> Size { @moods.count(mood => mood is :giggling(_)) }
+
+pub fn Hall.noise_at(self, seat: Seat) -> Int {
+  :giggling(giggle) = @moods[seat] else return 0
+  if @seating.guests[seat].is_honker { 2 * giggle.stage.noise } else { giggle.stage.noise }
+}
+
+pub fn Hall.noise(self) -> Int {
+  claim result == range_list(0, seat_count).sum(seat => @noise_at(seat))
+
+  var total = 0
+  for seat in 0..seat_count { total += @noise_at(seat) }
+  total
+}
+
+// Passes the giggle to a calm neighbor, and says whether they caught it.
+pub fn Hall.pass(edit self, from: Seat, to: Seat, now: Beat) -> Bool {
+  claim result
+    == (distance(from, to) == 1
+      and (old @moods)[to] is :calm
+      and (old @moods)[from] is :giggling(giggle)
+      and giggle.stage.is_catching)
+  claim if result { @moods[to] is :giggling(_) } else { self == old self }
+
+  :giggling(source) = @moods[from] else return false
+  if not source.stage.is_catching or distance(from, to) != 1 or @moods[to] is not :calm {
+    return false
+  }
+
+  @moods[to] = :giggling(Giggle.new(@laughs.size))
+  @laughs.push(Laugh { seat: to, began: now, source: source.laugh })
+  true
+}
+
+// Lets one beat go by. Whoever is laughing out loud sets off their calm friends.
+pub fn Hall.tick(edit self, now: Beat) {
+  before = @moods
+  for seat in 0..seat_count {
+    if before[seat] is :calm
+        and bursting_friend(@seating, before, seat) is some(friend)
+        and before[friend] is :giggling(source) {
+      @moods[seat] = :giggling(Giggle.new(@laughs.size))
+      @laughs.push(Laugh { seat, began: now, source: source.laugh })
+    } else {
+      @moods[seat] = before[seat].a_beat_later()
+    }
+  }
+}
+
+// If several friends are laughing out loud, the first of them gets the credit.
+fn bursting_friend(seating: Seating, moods: [Mood; seat_count], seat: Seat) -> Seat? {
+  claim if result is some(friend) { distance(friend, seat) == 1 }
+
+  for direction in Direction.all {
+    other = neighbor(seat, direction) else continue
+    if seating.are_friends(other, seat) and moods[other].giggle()?.stage == :burst { return other }
+  }
+
+  none
+}

@@ -1,0 +1,59 @@
+import ./fixtures { seating_with }
+
+fn Hall.wait(edit self, beats: Int) {
+  for _ in 0..beats { @tick(0) }
+}
+
+fn Hall.lineage(self) -> List<(Seat, Size?)> { @laughs.map(laugh => (laugh.seat, laugh.source)) }
+
+test "a titter can be passed to a neighbor, but a quiver can't" {
+  var hall = Hall.new(seating_with(), 24)
+  expect not hall.pass(24, 25, 0)
+  hall.wait(8)
+  expect hall.pass(24, 25, 8)
+  expect hall.laughs[1] == Laugh { seat: 25, began: 8, source: 0 }
+  expect not hall.pass(24, 25, 8) and hall.giggler_count() == 2
+}
+
+test "it can't be passed over a seat, diagonally or around the end of a row" {
+  var hall = Hall.new(seating_with(), 19)
+  hall.wait(8)
+  expect not hall.pass(19, each(17, 8, 20, 19), 8)
+}
+
+test "a laugh runs through a party one friend at a time, and leaves strangers alone" {
+  var hall = Hall.new(seating_with(friends: [24, 25, 35]), 24)
+  hall.wait(38)
+  expect hall.laughs.size == 1
+  hall.wait(1)
+  expect hall.laughs.size == 2
+  hall.wait(500)
+  expect hall.lineage() == [(24, none), (25, 0), (35, 1)]
+}
+
+test "a guest whose two friends burst together gets one source" {
+  var hall = Hall.new(seating_with(friends: [0, 1, 10, 11]), 0)
+  hall.wait(200)
+  expect hall.lineage() == [(0, none), (1, 0), (10, 0), (11, 2)]
+}
+
+test "a guest can't catch it again until the last beat of their recovery is over" {
+  var hall = Hall.new(seating_with(), 0)
+  path: List<Seat> = [0, 1, 2, 12, 22, 21, 20, 10]
+  for step in 1..path.size {
+    hall.wait(35)
+    expect hall.pass(path[step - 1], path[step], 0)
+  }
+
+  hall.wait(24)
+  expect hall.moods[0] == :stony(1) and not hall.pass(10, 0, 0)
+  hall.wait(1)
+  expect hall.pass(10, 0, 0)
+}
+
+test "noise adds up, and a honker's counts twice" {
+  var hall = Hall.new(seating_with(honkers: [24]), 24)
+  hall.wait(38)
+  expect hall.pass(24, 25, 38)
+  expect hall.noise() == 2 * 4 + 1
+}
