@@ -1,7 +1,7 @@
 // The audience: everyone's mood, and the record of who caught the giggle from whom.
 import ./ceremony { Beat }
-import ./mood { Giggle, Mood }
-import ./seating { Direction, Seat, Seating, distance, neighbor, seat_count }
+import ./mood { Giggle, Mood, recovery_time }
+import ./seating { Direction, Seat, Seating, distance, neighbor, row_count, row_of, seat_count }
 
 // `source` is the position in the record of the laugh that caused this one.
 pub data Laugh { seat: Seat, began: Beat, source: Size? }
@@ -96,6 +96,13 @@ pub fn Hall.noise(self) -> Int {
   total
 }
 
+// A tie goes to the row that's nearest the front.
+pub fn Hall.noisiest_row(self) -> Int {
+  var totals = [0; row_count]
+  for seat in 0..seat_count { totals[row_of(seat)] += @noise_at(seat) }
+  totals.find_max_by(total => total) else panic("the hall has rows")
+}
+
 // Passes the giggle to a calm neighbor, and says whether they caught it.
 pub fn Hall.pass(edit self, from: Seat, to: Seat, now: Beat) -> Bool {
   claim result
@@ -126,6 +133,15 @@ pub fn Hall.tick(edit self, now: Beat) {
       @laughs.push(Laugh { seat, began: now, source: source.laugh })
     } else {
       @moods[seat] = before[seat].a_beat_later()
+    }
+  }
+}
+
+// The usher's glare turns a whole row stony, whether they were giggling or not.
+pub fn Hall.hush_row(edit self, row: Int) {
+  for seat in 0..seat_count {
+    if row_of(seat) == row and @moods[seat] is not :stony(_) {
+      @moods[seat] = :stony(recovery_time)
     }
   }
 }

@@ -57,3 +57,20 @@ test "noise adds up, and a honker's counts twice" {
   expect hall.pass(24, 25, 38)
   expect hall.noise() == 2 * 4 + 1
 }
+
+test "the noisiest row is found by its noise, and a tie goes to the front" {
+  var hall = Hall.new(seating_with(), 24)
+  hall.wait(8)
+  expect hall.pass(24, 14, 8) and hall.noisiest_row() == 2
+  hall.wait(8)
+  expect hall.noisiest_row() == 1
+}
+
+test "a glare turns one row stony, and no other" {
+  var hall = Hall.new(seating_with(), 24)
+  hall.wait(8)
+  expect hall.pass(24, 14, 8)
+  hall.hush_row(2)
+  expect hall.moods[20..30].all(mood => mood == :stony(200))
+  expect hall.moods.count(mood => mood is :stony(_)) == 10 and hall.giggler_count() == 1
+}
