@@ -1,0 +1,109 @@
+// One ceremony, from the first quiver to its outcome. This module knows nothing about the screen.
+import ./ceremony { Beat, part_at, total_beats }
+import ./hall { Hall }
+import ./seating { Direction, Seat, Seating, distance, neighbor, seat_count }
+import ./usher { Usher }
+
+// The usher's last visit is an uproar.
+pub const max_visits = 3
+const first_seat = 24
+
+pub type Outcome = survived | died_out | uproar
+
+// Something that the player should be told.
+pub type News =
+  | caught(Seat)
+  | bounced_off(Seat)
+  | too_faint(Seat)
+  | carried_on(Seat)
+  | hushed(row: Int)
+
+pub type Game {
+  pub readonly hall: Hall,
+  pub readonly host: Seat,  // The player is in this guest.
+  pub readonly now: Beat = 0,
+  pub readonly usher: Usher = :listening(0),
+  pub readonly visits: Size = 0,
+  pub readonly news: (News, Beat)? = none,
+}
+  // The player is in a giggling guest, as long as there is one.
+  claim @hall.moods[@host] is :giggling(_) or nobody_giggles(@hall)
+
+  // The usher comes closer only while the noise is more than the ceremony covers.
+  claim every pub method {
+    if @usher.steps() > (old @usher).steps() or @visits != old @visits {
+      (old @hall).noise() > part_at(old @now).cover
+    }
+  }
+
+spec fn nobody_giggles(audience: Hall) -> Bool {
+  every seat in 0..seat_count { audience.moods[seat] is not :giggling(_) }
+}
+
+pub fn Game.new(take plan: Seating) -> Game {
+  Game { hall: Hall.new(plan, first_seat), host: first_seat }
+}
+
+// Returns none while the game goes on.
+pub fn Game.outcome(self) -> Outcome? {
+  claim if result is none or result == :survived { @hall.moods[@host] is :giggling(_) }
+  claim if result == :died_out { nobody_giggles(@hall) }
+
+  if @visits >= max_visits { return :uproar }
+  if @hall.moods[@host] is not :giggling(_) { return :died_out }
+  if @now == total_beats - 1 { :survived } else { none }
+}
+
+// Moves the player to a neighbor who is already giggling, or who catches it now.
+pub fn Game.hop(edit self, direction: Direction) {
+  if @outcome() is not none { return }
+  target = neighbor(@host, direction) else return
+  match @hall.moods[target] {
+    :giggling(_) => @host = target
+    :stony(_) => @tell(:bounced_off(target))
+    :calm => if @hall.pass(@host, target, @now) {
+      @host = target
+      @tell(:caught(target))
+    } else {
+      @tell(:too_faint(@host))
+    }
+  }
+}
+
+// Lets one beat go by. The usher judges the noise that the player has just seen on the screen.
+pub fn Game.tick(edit self) {
+  if @outcome() is not none { return }
+  row = @hall.noisiest_row()
+  has_arrived = @usher.listen(@hall.noise(), part_at(@now).cover, row)
+  if has_arrived { @visits += 1 }
+  if @visits >= max_visits { return }
+  if has_arrived { @hall.hush_row(row) }
+
+  @now += 1
+  @hall.tick(@now)
+  if @hall.moods[@host] is not :giggling(_) and nearest_giggler(@hall, @host) is some(refuge) {
+    @host = refuge
+    @tell(:carried_on(refuge))
+  }
+
+  if has_arrived { @tell(:hushed(row)) }
+}
+
+fn Game.tell(edit self, news: News) { @news = (news, @now) }
+
+fn nearest_giggler(audience: Hall, from: Seat) -> Seat? {
+  claim if result is some(seat) {
+    audience.moods[seat] is :giggling(_)
+  } else {
+    nobody_giggles(audience)
+  }
+
+  var nearest: Seat? = none
+  for seat in 0..seat_count {
+    if audience.moods[seat] is not :giggling(_) { continue }
+    if nearest is some(best) and distance(from, best) <= distance(from, seat) { continue }
+    nearest = seat
+  }
+
+  nearest
+}

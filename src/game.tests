@@ -1,0 +1,81 @@
+import ./fixtures { seating_with }
+
+fn Game.wait(edit self, beats: Int) {
+  for _ in 0..beats { @tick() }
+}
+
+// Hops each way in turn, as soon as the giggle is catching.
+fn Game.dash(edit self, path: [Direction]) {
+  for direction in path {
+    @wait(8)
+    @hop(direction)
+  }
+}
+
+const in_memoriam = 880
+
+test "a giggle that's left alone among strangers dies out, and time stops" {
+  var game = Game.new(seating_with())
+  game.wait(69)
+  expect game.outcome() is none
+  game.wait(100)
+  expect game.outcome() == :died_out and game.now == 70
+}
+
+test "a hop has to wait for the titter" {
+  var game = Game.new(seating_with())
+  game.hop(:right)
+  expect game.host == 24 and game.news?.0 == :too_faint(24)
+  game.dash([:right])
+  expect game.host == 25 and game.news?.0 == :caught(25)
+}
+
+test "hopping back to a giggler starts no new laugh" {
+  var game = Game.new(seating_with())
+  game.dash([:right])
+  game.hop(:left)
+  expect game.host == 24 and game.hall.laughs.size == 2
+}
+
+test "burning through a row leaves nowhere to return to" {
+  var game = Game.new(seating_with())
+  game.dash([:left, :left, :left, :left, :left])
+  expect game.host == 20
+  game.wait(55)
+  game.hop(:right)
+  expect game.host == 20 and game.news?.0 == :bounced_off(21)
+}
+
+test "when the host turns stony, the player carries on in the nearest giggler" {
+  var game = Game.new(seating_with())
+  game.dash([:left, :left, :right, :right])
+  game.wait(70 - 32)
+  expect game.host == 23 and game.news?.0 == :carried_on(23)
+}
+
+test "noise that the organ covers brings the usher during a silence" {
+  var covered = Game.new(seating_with())
+  var exposed = Game { ..covered, now: in_memoriam }
+  covered.dash([:left, :left, :down])
+  covered.wait(30)
+  expect covered.usher == :listening(0) and covered.visits == 0
+
+  exposed.dash([:left, :left, :down])
+  exposed.wait(30)
+  expect exposed.usher is :glaring(2, _) and exposed.visits == 1
+  expect exposed.news?.0 == :hushed(2) and exposed.hall.giggler_count() == 1
+}
+
+test "the usher's third visit is an uproar" {
+  var game = Game { ..Game.new(seating_with()), now: in_memoriam, visits: 2 }
+  game.dash([:left, :left, :down])
+  game.wait(30)
+  expect game.outcome() == :uproar
+}
+
+test "a giggle that's alive at the last beat has survived" {
+  var game = Game { ..Game.new(seating_with()), now: total_beats - 20 }
+  game.wait(100)
+  game.hop(:left)
+  expect game.outcome() == :survived and game.hall.laughs.size == 1
+}
