@@ -1,0 +1,96 @@
+// Draws the audience, and the usher in the aisle beside it.
+import extra/tui { Frame, Style }
+import ./game { Game }
+import ./mood { Mood, Stage }
+import ./palette
+import ./seating { Seat, column_of, neighbor, row_count, row_of, row_size, seat_count }
+import ./usher { aisle_length }
+
+// A seat has a line for its sound, one for its face and one for its name.
+const seat_width = 7
+const seat_height = 3
+const face_width = 5
+const margin = 2
+const aisle = margin + row_size * seat_width
+const door = row_count * seat_height
+
+// A stony guest opens one eye for this many beats before they're calm.
+const thaw_time = 40
+
+// The two faces alternate, which makes the guest shake.
+table look(stage: Stage) -> (Str, Str, Str, Style) {
+  :quiver => ("o~o", "o-o", "", palette.soft)
+  :titter => ("^v^", "^u^", "hee", palette.merry)
+  :burst  => (">O<", ">o<", "HA!", palette.loud)
+  :wheeze => (";o;", ";.;", "hhh", palette.soft)
+}
+
+pub fn draw(game: Game) -> Frame {
+  var frame = Frame.new((palette.columns, door + 1))
+  for seat in 0..seat_count {
+    draw_friendships(edit frame, game, seat)
+    draw_guest(edit frame, game, seat)
+  }
+
+  draw_usher(edit frame, game)
+  frame
+}
+
+fn corner_of(seat: Seat) -> (Int, Int) {
+  (margin + column_of(seat) * seat_width, row_of(seat) * seat_height)
+}
+
+fn draw_friendships(edit frame: Frame, game: Game, seat: Seat) {
+  (x, y) = corner_of(seat)
+  plan = game.hall.seating
+  if neighbor(seat, :right) is some(other) and plan.are_friends(seat, other) {
+    frame.put(x + face_width, y + 1, "══", palette.safe)
+  }
+
+  if neighbor(seat, :up) is some(other) and plan.are_friends(seat, other) {
+    frame.put(x + face_width / 2, y, "║", palette.safe)
+  }
+}
+
+// Returns the guest's features, the sound that they make and the style of both.
+fn expression(feeling: Mood) -> (Str, Str, Style) {
+  match feeling {
+    :calm => ("o_o", "", palette.plain)
+    :stony(left) => (if left > thaw_time { "-_-" } else { "-_o" }, "", palette.faint)
+    :giggling(giggle) => {
+      (first, second, sound, style) = look(giggle.stage)
+      (if giggle.left / 2 % 2 == 0 { first } else { second }, sound, style)
+    }
+  }
+}
+
+fn draw_guest(edit frame: Frame, game: Game, seat: Seat) {
+  (x, y) = corner_of(seat)
+  guest = game.hall.seating.guests[seat]
+  feeling = game.hall.moods[seat]
+  (features, sound, style) = expression(feeling)
+  is_honking = guest.is_honker and feeling is :giggling(giggle) and giggle.stage.is_catching
+  frame.put(x + 3, y, if is_honking { "HONK" } else { sound }, style)
+
+  is_host = seat == game.host
+  face = if guest.is_honker { "\{{features}}" } else { "({features})" }
+  frame.put(x, y + 1, face, Style { ..style, reverse: is_host })
+
+  name = if is_host { "»{guest.name}«" } else { guest.name }
+  name_style = if feeling is :giggling(_) { style } else { palette.faint }
+  frame.put(x + (face_width - name.char_count()).floor_div(2), y + 2, name, name_style)
+}
+
+fn draw_usher(edit frame: Frame, game: Game) {
+  for y in 0..door { frame.put(aisle + 3, y, "┊", palette.faint) }
+  frame.put(aisle + 1, door, "usher", palette.faint)
+  match game.usher {
+    :listening(0) => frame.put(aisle + 1, door - 1, "[u_u]", palette.plain)
+    :listening(steps) =>
+      frame.put(aisle + 1, door - 1 - steps * door / aisle_length, "[ò_ó]", palette.danger)
+    :glaring(row, _) => {
+      frame.put(aisle + 1, row * seat_height, "SHHH!", palette.danger)
+      frame.put(aisle - 1, row * seat_height + 1, "<<[ò_ó]", palette.danger)
+    }
+  }
+}

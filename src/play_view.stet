@@ -1,0 +1,96 @@
+// Draws a ceremony in progress: the stage, what's ahead, the noise, the hall and the player.
+import extra/tui { Frame, Style }
+import ./ceremony { Beat, Kind, clock, part_at, total_beats, words_at }
+import ./game { Game, News, max_visits }
+import ./hall_view
+import ./mood { Stage }
+import ./palette { put_right }
+
+// The strip of what's ahead and the noise meter both start at this column.
+const gauge_column = 7
+const beats_per_column = 3
+const meter_width = 45
+const news_time = 25  // beats
+
+table style_of(kind: Kind) -> Style {
+  :applause => Style { color: :black, background: :green }
+  :music    => Style { color: :black, background: :cyan }
+  :speech   => Style { color: :black, background: :yellow }
+  :silence  => Style { color: :white, background: :red, bold: true }
+}
+
+table advice(stage: Stage) -> Str {
+  :quiver => "is quivering. It isn't catching yet."
+  :titter => "is tittering. Hop to pass it on!"
+  :burst  => "is laughing out loud, which sets off friends."
+  :wheeze => "is running out of giggle."
+}
+
+pub fn draw(edit frame: Frame, game: Game) {
+  part = part_at(game.now)
+  frame.put(1, 0, " {part.title} ", style_of(part.kind))
+  put_right(edit frame, 0, "{clock(total_beats - game.now)} to go", palette.strong)
+  frame.put(2, 1, words_at(game.now), Style { italic: true })
+  draw_what_is_ahead(edit frame, 2, game.now)
+  draw_noise(edit frame, 3, game)
+  frame.put_frame(0, 4, hall_view.draw(game))
+  draw_host(edit frame, 21, game)
+  if game.news is some((news, told)) and game.now - told < news_time {
+    frame.put(1, 22, report(game, news), palette.strong)
+  }
+}
+
+// A strip that scrolls to the left, on which each part is labeled with its kind and its cover.
+fn draw_what_is_ahead(edit frame: Frame, row: Int, now: Beat) {
+  frame.put(1, row, "Ahead", palette.faint)
+  var title = part_at(now).title, start = 0
+  for column in 0..palette.columns - gauge_column - 1 {
+    beat = Beat.of(now + column * beats_per_column) else break
+    part = part_at(beat)
+    if part.title != title { (title, start) = (part.title, column) }
+    letter = "|{part.kind.name} {part.cover}".get(column - start) else ' '
+    frame.put(gauge_column + column, row, "{Char(letter)}", style_of(part.kind))
+  }
+}
+
+fn draw_noise(edit frame: Frame, row: Int, game: Game) {
+  (noise, cover) = (game.hall.noise(), part_at(game.now).cover)
+  frame.put(1, row, "Noise", palette.faint)
+  frame.put(gauge_column, row, "█".repeat(min(noise, cover)), palette.safe)
+  if noise > cover {
+    frame.append("!".repeat(min(noise, meter_width) - cover), Style {
+      ..palette.danger,
+      reverse: true,
+    })
+  } else {
+    frame.append("░".repeat(cover - noise), palette.faint)
+  }
+
+  frame.append(" {noise}/{cover}", if noise > cover { palette.danger } else { palette.plain })
+  visits_style = if game.visits > 0 { palette.danger } else { palette.faint }
+  put_right(edit frame, row, "Usher's visits {game.visits}/{max_visits}", visits_style)
+}
+
+fn draw_host(edit frame: Frame, row: Int, game: Game) {
+  giggle = game.hall.moods[game.host].giggle() else return
+  time_left = "■".repeat(giggle.left.ceil_div(3))
+  frame.put(1, row, "·".repeat(10), palette.faint)
+  frame.put(1, row, time_left, palette.merry)
+  frame.put(
+    12,
+    row,
+    "{game.hall.seating.guests[game.host].name} {advice(giggle.stage)}",
+    palette.plain,
+  )
+}
+
+fn report(game: Game, news: News) -> Text {
+  guests = game.hall.seating.guests
+  match news {
+    :caught(seat) => "{guests[seat].name} has caught it."
+    :bounced_off(seat) => "{guests[seat].name} is stony, and can't catch it yet."
+    :too_faint(seat) => "{guests[seat].name}'s giggle is too faint to catch."
+    :carried_on(seat) => "You live on in {guests[seat].name}."
+    :hushed(row) => "The usher glares along row {row + 1}, and it turns to stone."
+  }
+}
