@@ -1,12 +1,17 @@
 // One ceremony, from the first quiver to its outcome. This module knows nothing about the screen.
 import ./ceremony { Beat, part_at, total_beats }
 import ./hall { Hall }
+import ./mood { Trick }
 import ./seating { Direction, Seat, Seating, distance, neighbor, seat_count }
 import ./usher { Usher }
 
 // The usher's last visit is an uproar.
 pub const max_visits = 3
 const first_seat = 24
+
+// Breath comes back by one at each beat.
+pub const breath_per_trick = 20
+pub const full_breath = 4 * breath_per_trick
 
 pub type Outcome = survived | died_out | uproar
 
@@ -17,6 +22,8 @@ pub type News =
   | too_faint(Seat)
   | carried_on(Seat)
   | hushed(row: Int)
+  | out_of_breath
+  | no_effect(Trick, Seat)
 
 pub type Game {
   pub readonly hall: Hall,
@@ -24,6 +31,7 @@ pub type Game {
   pub readonly now: Beat = 0,
   pub readonly usher: Usher = :listening(0),
   pub readonly visits: Size = 0,
+  pub readonly breath: Size = full_breath,
   pub readonly news: (News, Beat)? = none,
 }
   // The player is in a giggling guest, as long as there is one.
@@ -70,6 +78,15 @@ pub fn Game.hop(edit self, direction: Direction) {
   }
 }
 
+// Nudges or stifles the host. A trick that has no effect costs no breath.
+pub fn Game.play_trick(edit self, trick: Trick) {
+  if @outcome() is not none { return }
+  if @breath < breath_per_trick { return @tell(:out_of_breath) }
+  if not @hall.play_trick(@host, trick) { return @tell(:no_effect(trick, @host)) }
+  @breath -= breath_per_trick
+  @news = none
+}
+
 // Lets one beat go by. The usher judges the noise that the player has just seen on the screen.
 pub fn Game.tick(edit self) {
   if @outcome() is not none { return }
@@ -80,6 +97,7 @@ pub fn Game.tick(edit self) {
   if has_arrived { @hall.hush_row(row) }
 
   @now += 1
+  @breath = min(@breath + 1, full_breath)
   @hall.tick(@now)
   if @hall.moods[@host] is not :giggling(_) and nearest_giggler(@hall, @host) is some(refuge) {
     @host = refuge

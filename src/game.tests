@@ -79,3 +79,34 @@ test "a giggle that's alive at the last beat has survived" {
   game.hop(:left)
   expect game.outcome() == :survived and game.hall.laughs.size == 1
 }
+
+test "a stifled guest is silent, and never sets off their friend" {
+  var game = Game.new(seating_with(friends: [24, 25]))
+  game.wait(37)
+  game.play_trick(:stifle)
+  expect game.hall.noise() == 0
+  game.wait(100)
+  expect game.hall.laughs.size == 1
+}
+
+test "a nudge makes a wheeze catching again" {
+  var game = Game.new(seating_with())
+  game.wait(69)
+  game.hop(:left)
+  expect game.host == 24
+  game.play_trick(:nudge)
+  game.hop(:left)
+  expect game.host == 23
+}
+
+test "a trick costs breath only if it works, and breath comes back" {
+  var game = Game { ..Game.new(seating_with()), breath: 19 }
+  game.play_trick(:stifle)
+  expect game.news?.0 == :out_of_breath and game.hall.noise() == 1
+  game.wait(1)
+  game.play_trick(:stifle)
+  expect game.breath == 0 and game.hall.noise() == 0
+  game.wait(20)
+  game.play_trick(:stifle)
+  expect game.breath == 20 and game.news?.0 == :no_effect(:stifle, 24)
+}

@@ -1,6 +1,6 @@
 // The audience: everyone's mood, and the record of who caught the giggle from whom.
 import ./ceremony { Beat }
-import ./mood { Giggle, Mood, recovery_time }
+import ./mood { Giggle, Mood, Trick, recovery_time }
 import ./seating { Direction, Seat, Seating, distance, neighbor, row_count, row_of, seat_count }
 
 // `source` is the position in the record of the laugh that caused this one.
@@ -119,6 +119,13 @@ pub fn Hall.pass(edit self, from: Seat, to: Seat, now: Beat) -> Bool {
 
   @moods[to] = :giggling(Giggle.new(@laughs.size))
   @laughs.push(Laugh { seat: to, began: now, source: source.laugh })
+  true
+}
+
+// Says whether the trick had any effect.
+pub fn Hall.play_trick(edit self, seat: Seat, trick: Trick) -> Bool {
+  next = @moods[seat].giggle()?.after(trick) else return false
+  @moods[seat] = :giggling(next)
   true
 }
 

@@ -23,6 +23,8 @@ table look(stage: Stage) -> (Str, Str, Str, Style) {
   :titter => ("^v^", "^u^", "hee", palette.merry)
   :burst  => (">O<", ">o<", "HA!", palette.loud)
   :wheeze => (";o;", ";.;", "hhh", palette.soft)
+  :held   => (">x<", "OxO", "", palette.soft)
+  :snort  => ("@O@", "@o@", "SNRK", palette.danger)
 }
 
 pub fn draw(game: Game) -> Frame {

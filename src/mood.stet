@@ -8,25 +8,54 @@ pub table Stage | length: Size | noise: Size | is_catching: Bool {
   titter        | 30           | 2           | true
   burst         | 12           | 4           | true
   wheeze        | 20           | 1           | false
+  held          | 35           | 0           | false
+  snort         | 12           | 6           | true
 }
 
 // `laugh` is the giggle's position in the hall's record, and `left` is what remains of this stage.
-pub data Giggle { laugh: Size, stage: Stage, left: Size }
+pub data Giggle { laugh: Size, stage: Stage, left: Size, was_nudged: Bool = false }
 
 pub type Mood = calm | giggling(Giggle) | stony(left: Size)
+
+// What the player can do to the guest that they're in.
+pub type Trick = nudge | stifle
 
 pub fn Giggle.new(laugh: Size) -> Giggle {
   Giggle { laugh, stage: :quiver, left: Stage.quiver.length }
 }
 
 table stage_after(stage: Stage) -> Stage? {
-  :quiver => :titter
-  :titter => :burst
-  :burst  => :wheeze
-  :wheeze => none
+  :quiver                   => :titter
+  :titter                   => :burst
+  :burst or :held or :snort => :wheeze
+  :wheeze                   => none
 }
 
 fn Giggle.entering(self, stage: Stage) -> Giggle { Giggle { ..self, stage, left: stage.length } }
+
+// A nudge makes the guest laugh out loud at once, even if they were nearly done. It works only
+// once, so that one guest can't be kept going forever. Returns none if it would do nothing.
+fn Giggle.nudged(self) -> Giggle? {
+  if @was_nudged or @stage is :burst | :snort { return none }
+  Giggle { ..@entering(:burst), was_nudged: true }
+}
+
+// A stifle that's in time skips the burst, and one that's late makes it worse. Returns none if it
+// would do nothing.
+fn Giggle.stifled(self) -> Giggle? {
+  match @stage {
+    :quiver | :titter => @entering(:held)
+    :burst => @entering(:snort)
+    :wheeze | :held | :snort => none
+  }
+}
+
+pub fn Giggle.after(self, trick: Trick) -> Giggle? {
+  match trick {
+    :nudge => @nudged()
+    :stifle => @stifled()
+  }
+}
 
 pub fn Mood.giggle(self) -> Giggle? {
   if self is :giggling(giggle) { giggle } else { none }

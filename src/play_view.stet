@@ -1,7 +1,7 @@
 // Draws a ceremony in progress: the stage, what's ahead, the noise, the hall and the player.
 import extra/tui { Frame, Style }
 import ./ceremony { Beat, Kind, clock, part_at, total_beats, words_at }
-import ./game { Game, News, max_visits }
+import ./game { Game, News, breath_per_trick, full_breath, max_visits }
 import ./hall_view
 import ./mood { Stage }
 import ./palette { put_right }
@@ -22,8 +22,10 @@ table style_of(kind: Kind) -> Style {
 table advice(stage: Stage) -> Str {
   :quiver => "is quivering. It isn't catching yet."
   :titter => "is tittering. Hop to pass it on!"
-  :burst  => "is laughing out loud, which sets off friends."
+  :burst  => "is laughing out loud. Friends catch it!"
   :wheeze => "is running out of giggle."
+  :held   => "is holding it in, without a sound."
+  :snort  => "was stifled too late, and snorts!"
 }
 
 pub fn draw(edit frame: Frame, game: Game) {
@@ -35,6 +37,7 @@ pub fn draw(edit frame: Frame, game: Game) {
   draw_noise(edit frame, 3, game)
   frame.put_frame(0, 4, hall_view.draw(game))
   draw_host(edit frame, 21, game)
+  draw_breath(edit frame, 21, game.breath)
   if game.news is some((news, told)) and game.now - told < news_time {
     frame.put(1, 22, report(game, news), palette.strong)
   }
@@ -84,6 +87,12 @@ fn draw_host(edit frame: Frame, row: Int, game: Game) {
   )
 }
 
+fn draw_breath(edit frame: Frame, row: Int, breath: Size) {
+  ready = breath / breath_per_trick
+  pips = "●".repeat(ready) + "○".repeat(full_breath / breath_per_trick - ready)
+  put_right(edit frame, row, "Breath {pips}", palette.soft)
+}
+
 fn report(game: Game, news: News) -> Text {
   guests = game.hall.seating.guests
   match news {
@@ -92,5 +101,8 @@ fn report(game: Game, news: News) -> Text {
     :too_faint(seat) => "{guests[seat].name}'s giggle is too faint to catch."
     :carried_on(seat) => "You live on in {guests[seat].name}."
     :hushed(row) => "The usher glares along row {row + 1}, and it turns to stone."
+    :out_of_breath => "You're out of breath."
+    :no_effect(:nudge, seat) => "{guests[seat].name} can't be nudged any further."
+    :no_effect(:stifle, seat) => "{guests[seat].name} has nothing left to stifle."
   }
 }

@@ -32,8 +32,13 @@ pub fn show(edit app: App) {
 
 fn show_ceremony(edit app: App) {
   if pressed_direction() is some(direction) { app.game.hop(direction) }
+  if ui.is_pressed(:char(' ')) { app.game.play_trick(:nudge) }
+  if ui.is_pressed(:char('s')) { app.game.play_trick(:stifle) }
   if ui.every("beat", beat_length) { app.game.tick() }
-  page("arrows hop   q quit", (edit frame) => play_view.draw(edit frame, app.game))
+  page(
+    "arrows hop   space nudge   s stifle   q quit",
+    (edit frame) => play_view.draw(edit frame, app.game),
+  )
 }
 
 fn pressed_direction() -> Direction? {

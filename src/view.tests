@@ -64,3 +64,11 @@ test "the ceremony waits while the window is too small" {
   player.wait(10)
   expect player.app.game.now == 10
 }
+
+test "s stifles and Space nudges, and each takes a breath" {
+  var player = Player.new()
+  player.press("s")
+  expect player.sees("G24 is holding it in") and player.sees("Breath ●●●○")
+  player.press(" ")
+  expect player.sees("G24 is laughing out loud") and player.sees("Breath ●●○○")
+}
