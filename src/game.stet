@@ -1,5 +1,5 @@
 // One ceremony, from the first quiver to its outcome. This module knows nothing about the screen.
-import ./ceremony { Beat, part_at, total_beats }
+import ./ceremony { Beat, is_funny, part_at, total_beats }
 import ./hall { Hall }
 import ./mood { Trick }
 import ./seating { Direction, Seat, Seating, distance, neighbor, seat_count }
@@ -13,6 +13,8 @@ const first_seat = 24
 pub const breath_per_trick = 20
 pub const full_breath = 4 * breath_per_trick
 
+const points_per_gaffe = 200
+
 pub type Outcome = survived | died_out | uproar
 
 // Something that the player should be told.
@@ -22,6 +24,7 @@ pub type News =
   | too_faint(Seat)
   | carried_on(Seat)
   | hushed(row: Int)
+  | well_timed(points: Size)
   | out_of_breath
   | no_effect(Trick, Seat)
 
@@ -32,6 +35,8 @@ pub type Game {
   pub readonly usher: Usher = :listening(0),
   pub readonly visits: Size = 0,
   pub readonly breath: Size = full_breath,
+  pub readonly score: Size = 0,
+  has_used_gaffe: Bool = false,
   pub readonly news: (News, Beat)? = none,
 }
   // The player is in a giggling guest, as long as there is one.
@@ -85,11 +90,30 @@ pub fn Game.play_trick(edit self, trick: Trick) {
   if not @hall.play_trick(@host, trick) { return @tell(:no_effect(trick, @host)) }
   @breath -= breath_per_trick
   @news = none
+  if trick is :nudge and @is_gaffe_open() {
+    bonus = points_per_gaffe * part_at(@now).kind.daring
+    @score += bonus
+    @breath = full_breath
+    @has_used_gaffe = true
+    @tell(:well_timed(bonus))
+  }
+}
+
+// True while a nudge would be rewarded, which it is once for each gaffe.
+pub fn Game.is_gaffe_open(self) -> Bool { is_funny(@now) and not @has_used_gaffe }
+
+// Giggling earns points only if it's shared, and only if it isn't overheard.
+fn Game.points_for_this_beat(self) -> Int {
+  gigglers = @hall.giggler_count()
+  part = part_at(@now)
+  if gigglers >= 2 and @hall.noise() <= part.cover { gigglers * part.kind.daring } else { 0 }
 }
 
 // Lets one beat go by. The usher judges the noise that the player has just seen on the screen.
 pub fn Game.tick(edit self) {
   if @outcome() is not none { return }
+  @score += @points_for_this_beat()
+
   row = @hall.noisiest_row()
   has_arrived = @usher.listen(@hall.noise(), part_at(@now).cover, row)
   if has_arrived { @visits += 1 }
@@ -98,6 +122,7 @@ pub fn Game.tick(edit self) {
 
   @now += 1
   @breath = min(@breath + 1, full_breath)
+  if not is_funny(@now) { @has_used_gaffe = false }
   @hall.tick(@now)
   if @hall.moods[@host] is not :giggling(_) and nearest_giggler(@hall, @host) is some(refuge) {
     @host = refuge

@@ -110,3 +110,31 @@ test "a trick costs breath only if it works, and breath comes back" {
   game.play_trick(:stifle)
   expect game.breath == 20 and game.news?.0 == :no_effect(:stifle, 24)
 }
+
+test "each giggler earns points at each beat, unless they're alone or overheard" {
+  var game = Game { ..Game.new(seating_with()), now: in_memoriam }
+  game.dash([:left])
+  expect game.score == 0
+  game.wait(30)
+  expect game.score == 30 * 2 * 4
+  game.wait(5)
+  expect game.hall.noise() == 6 and game.score == 30 * 2 * 4
+}
+
+test "a nudge on a gaffe earns a bonus and full breath, once" {
+  var game = Game { ..Game.new(seating_with()), now: 100, breath: 20 }
+  game.play_trick(:nudge)
+  expect game.score == 200 and game.breath == 80
+  game.hop(:left)
+  game.play_trick(:nudge)
+  expect game.score == 200 and game.breath == 60
+  game.wait(20)
+  expect Game { ..game, now: 220 }.is_gaffe_open()
+}
+
+test "an early nudge, a late nudge and a stifle earn no bonus" {
+  (now, trick) = each((99, Trick.nudge), (120, Trick.nudge), (100, Trick.stifle))
+  var game = Game { ..Game.new(seating_with()), now }
+  game.play_trick(trick)
+  expect game.score == 0
+}

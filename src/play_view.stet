@@ -1,6 +1,6 @@
 // Draws a ceremony in progress: the stage, what's ahead, the noise, the hall and the player.
 import extra/tui { Frame, Style }
-import ./ceremony { Beat, Kind, clock, part_at, total_beats, words_at }
+import ./ceremony { Beat, Kind, clock, is_funny, part_at, total_beats, words_at }
 import ./game { Game, News, breath_per_trick, full_breath, max_visits }
 import ./hall_view
 import ./mood { Stage }
@@ -31,8 +31,11 @@ table advice(stage: Stage) -> Str {
 pub fn draw(edit frame: Frame, game: Game) {
   part = part_at(game.now)
   frame.put(1, 0, " {part.title} ", style_of(part.kind))
-  put_right(edit frame, 0, "{clock(total_beats - game.now)} to go", palette.strong)
+  progress =
+    "Score {game.score.with_commas()}  ×{part.kind.daring}    {clock(total_beats - game.now)} to go"
+  put_right(edit frame, 0, progress, palette.strong)
   frame.put(2, 1, words_at(game.now), Style { italic: true })
+  if game.is_gaffe_open() { frame.append("  ** Nudge now! **", palette.loud) }
   draw_what_is_ahead(edit frame, 2, game.now)
   draw_noise(edit frame, 3, game)
   frame.put_frame(0, 4, hall_view.draw(game))
@@ -44,6 +47,7 @@ pub fn draw(edit frame: Frame, game: Game) {
 }
 
 // A strip that scrolls to the left, on which each part is labeled with its kind and its cover.
+// Stars mark the gaffes.
 fn draw_what_is_ahead(edit frame: Frame, row: Int, now: Beat) {
   frame.put(1, row, "Ahead", palette.faint)
   var title = part_at(now).title, start = 0
@@ -51,7 +55,8 @@ fn draw_what_is_ahead(edit frame: Frame, row: Int, now: Beat) {
     beat = Beat.of(now + column * beats_per_column) else break
     part = part_at(beat)
     if part.title != title { (title, start) = (part.title, column) }
-    letter = "|{part.kind.name} {part.cover}".get(column - start) else ' '
+    label = "|{part.kind.name} {part.cover}"
+    letter: u8 = if is_funny(beat) { '*' } else { label.get(column - start) else ' ' }
     frame.put(gauge_column + column, row, "{Char(letter)}", style_of(part.kind))
   }
 }
@@ -101,6 +106,7 @@ fn report(game: Game, news: News) -> Text {
     :too_faint(seat) => "{guests[seat].name}'s giggle is too faint to catch."
     :carried_on(seat) => "You live on in {guests[seat].name}."
     :hushed(row) => "The usher glares along row {row + 1}, and it turns to stone."
+    :well_timed(points) => "Perfect timing! +{points}, and you have all your breath back."
     :out_of_breath => "You're out of breath."
     :no_effect(:nudge, seat) => "{guests[seat].name} can't be nudged any further."
     :no_effect(:stifle, seat) => "{guests[seat].name} has nothing left to stifle."

@@ -72,3 +72,15 @@ test "s stifles and Space nudges, and each takes a breath" {
   player.press(" ")
   expect player.sees("G24 is laughing out loud") and player.sees("Breath ●●○○")
 }
+
+test "a gaffe is marked ahead of time, and calls for a nudge when it lands" {
+  var player = Player.new()
+  expect player.sees("******|speech 14")
+  player.wait(45)
+  player.press(right)
+  player.wait(55)
+  expect player.sees("One pair of waders squeaks.  ** Nudge now! **")
+  player.press(" ")
+  expect player.sees("Perfect timing! +200") and player.sees("Score 250")
+  expect not player.sees("Nudge now!")
+}
