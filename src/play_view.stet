@@ -12,12 +12,7 @@ const beats_per_column = 3
 const meter_width = 45
 const news_time = 25  // beats
 
-table style_of(kind: Kind) -> Style {
-  :applause => Style { color: :black, background: :green }
-  :music    => Style { color: :black, background: :cyan }
-  :speech   => Style { color: :black, background: :yellow }
-  :silence  => Style { color: :white, background: :red, bold: true }
-}
+fn style_of(kind: Kind) -> Style { Style { color: palette.color_of(kind), reverse: true } }
 
 table advice(stage: Stage) -> Str {
   :quiver => "is quivering. It isn't catching yet."

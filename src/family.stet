@@ -1,0 +1,97 @@
+// Lays out the family tree of the laughs. Generations run from left to right, and each line of
+// descent keeps to one lane, with the longest along the top.
+import ./hall { Laugh }
+import ./seating { Direction }
+
+// A laugh's place in the tree. Its children are in order from top to bottom.
+pub data Member {
+  parent: Size?,
+  generation: Size,
+  lane: Size = 0,
+  children: List<Size> = [],
+  descendants: Size = 0,
+  generations_below: Size = 0,
+}
+
+// The members are in the same order as the laughs.
+pub type Family { pub readonly members: List<Member> }
+
+// `laughs` is a hall's record, in which each source comes before the laughs that it caused.
+pub fn Family.new(laughs: [Laugh]) -> Family {
+  var members = List<Member>()
+  for index, laugh in laughs {
+    if laugh.source is some(parent) {
+      members[parent].children.push(index)
+      members.push(Member { parent, generation: members[parent].generation + 1 })
+    } else {
+      members.push(Member { parent: none, generation: 0 })
+    }
+  }
+
+  for index in reverse 0..members.size {
+    children = members[index].children.sorted_by(child => -members[child].generations_below)
+    members[index].descendants = children.sum(child => members[child].descendants + 1)
+    if children.first() is some(heir) {
+      members[index].generations_below = members[heir].generations_below + 1
+    }
+
+    members[index].children = children
+  }
+
+  var family = Family { members }
+  var free_lanes: List<Size> = List.filled(family.generation_count(), 0)
+  family.place(0, 0, edit free_lanes)
+  family
+}
+
+// Puts a member in the highest lane that's free for the whole of its longest line of descent. Its
+// first child then lands in the same lane, which is what keeps branches from crossing.
+// `free_lanes` has, for each generation, the lane below all that are taken.
+fn Family.place(edit self, index: Size, parent_lane: Size, edit free_lanes: List<Size>) {
+  member = @members[index]
+  var lane = parent_lane
+  for generation in member.generation..=member.generation + member.generations_below {
+    lane = max(lane, free_lanes[generation])
+  }
+
+  @members[index].lane = lane
+  for child in member.children { @place(child, lane, edit free_lanes) }
+
+  // The fork to a member's children hangs below it, so those lanes are taken too.
+  lowest = member.children.last() else index
+  free_lanes[member.generation] = @members[lowest].lane + 1
+}
+
+pub fn Family.generation_count(self) -> Size { @members[0].generations_below + 1 }
+
+pub fn Family.lane_count(self) -> Size {
+  (@members.map(member => member.lane).max() else panic("there's always a first laugh")) + 1
+}
+
+// A member and all of its ancestors.
+pub fn Family.line_to(self, index: Size) -> Set<Size> {
+  var line = Set<Size>(), next: Size? = index
+  while next is some(ancestor) {
+    line.add(ancestor)
+    next = @members[ancestor].parent
+  }
+
+  line
+}
+
+// The parent is to the left and the first child to the right. Up and down stay in a generation.
+pub fn Family.relative(self, index: Size, direction: Direction) -> Size? {
+  member = @members[index]
+  match direction {
+    :left => member.parent
+    :right => member.children.first()
+    :up | :down => {
+      cousins = List
+        .filled_by(@members.size, other => other)
+        .filter(other => @members[other].generation == member.generation)
+        .sorted_by(other => @members[other].lane)
+      position = cousins.find(index) else panic("a member is in its own generation")
+      cousins.get(position + direction.rows)
+    }
+  }
+}

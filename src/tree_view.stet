@@ -1,0 +1,58 @@
+// Draws the family tree, either with names or as a map that has one column for each generation.
+import extra/tui { Frame, Style }
+import ./ceremony { part_at }
+import ./family { Family, Member }
+import ./hall { Hall }
+import ./palette
+
+// `fork` is the column, within a generation, from which the branches to the next one hang.
+pub table Zoom | width: Int | fork: Int {
+  map          | 1          | 0
+  names        | 8          | 6
+}
+
+// Draws as much of the tree as fits in `size`, around the selected laugh. Each laugh has the color
+// of the part in which it began, and the selected one's ancestors are bold.
+pub fn draw(hall: Hall, family: Family, selected: Size, zoom: Zoom, size: (Int, Int)) -> Frame {
+  var frame = Frame.new(size)
+  focus = family.members[selected]
+  left =
+    scroll(focus.generation * zoom.width, family.generation_count() * zoom.width, frame.columns)
+  top = scroll(focus.lane, family.lane_count(), frame.rows)
+  ancestry = family.line_to(selected)
+  for index, member in family.members {
+    laugh = hall.laughs[index]
+    (x, y) = (member.generation * zoom.width - left, member.lane - top)
+    style = Style { color: palette.color_of(part_at(laugh.began).kind), bold: ancestry.has(index) }
+    if not member.children.is_empty() { frame.put(x, y, "─".repeat(zoom.width), style) }
+    draw_fork(edit frame, family, member, x + zoom.fork, top, style)
+
+    label_style = Style { ..style, reverse: index == selected }
+    match zoom {
+      :names => {
+        if member.parent is not none { frame.put(x - 1, y, "─", style) }
+        frame.put(x, y, hall.seating.guests[laugh.seat].name, label_style)
+      }
+      :map => if member.children.size < 2 or index == selected { frame.put(x, y, "•", label_style) }
+    }
+  }
+
+  frame
+}
+
+// The first position to show, so that `focus` is as near the middle as the ends allow.
+fn scroll(focus: Int, total: Int, visible: Int) -> Int {
+  (focus - visible / 2).clamp(0, max(total - visible, 0))
+}
+
+fn draw_fork(edit frame: Frame, family: Family, member: Member, x: Int, top: Int, style: Style) {
+  if member.children.size < 2 { return }
+  lanes = member.children.map(child => family.members[child].lane)
+  last = lanes[lanes.size - 1]
+  frame.put(x, member.lane - top, "┬", style)
+  for lane in member.lane + 1..last {
+    frame.put(x, lane - top, if lanes.has(lane) { "├" } else { "│" }, style)
+  }
+
+  frame.put(x, last - top, "└", style)
+}
