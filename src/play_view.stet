@@ -1,6 +1,7 @@
 // Draws a ceremony in progress: the stage, what's ahead, the noise, the hall and the player.
 import extra/tui { Frame, Style }
 import ./ceremony { Beat, Kind, clock, is_funny, part_at, total_beats, words_at }
+import ./closing_view { headline }
 import ./game { Game, News, breath_per_trick, full_breath, max_visits }
 import ./hall_view
 import ./mood { Stage }
@@ -39,6 +40,15 @@ pub fn draw(edit frame: Frame, game: Game) {
   if game.news is some((news, told)) and game.now - told < news_time {
     frame.put(1, 22, report(game, news), palette.strong)
   }
+
+  if game.outcome() is some(outcome) { draw_banner(edit frame, headline(outcome)) }
+}
+
+// Takes the place of the news, below the hall.
+pub fn draw_banner(edit frame: Frame, text: Str) {
+  style = Style { ..palette.merry, reverse: true }
+  frame.put(1, 22, " ".repeat(frame.columns - 2), style)
+  palette.put_centered(edit frame, 22, text, style)
 }
 
 // A strip that scrolls to the left, on which each part is labeled with its kind and its cover.

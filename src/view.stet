@@ -3,9 +3,13 @@ import extra/term_ui as ui
 import extra/tui { Frame, Key }
 import ./app { App }
 import ./ceremony { beat_length }
+import ./closing_view
 import ./palette
 import ./play_view
 import ./seating { Direction }
+
+// How long the hall stays on the screen after the end, so that the player sees what happened.
+const last_look = 2500ms
 
 table keys_for(direction: Direction) -> (Key, Key) {
   :left  => (:left, :char('h'))
@@ -23,7 +27,10 @@ pub fn show(edit app: App) {
         "Please make the window at least {palette.columns} by {palette.rows}, or press q to quit."
       )
     } else {
-      show_ceremony(edit app)
+      match app.screen {
+        :playing => show_ceremony(edit app)
+        :closing(_, _) => show_closing(edit app)
+      }
     }
   })
 
@@ -34,11 +41,27 @@ fn show_ceremony(edit app: App) {
   if pressed_direction() is some(direction) { app.game.hop(direction) }
   if ui.is_pressed(:char(' ')) { app.game.play_trick(:nudge) }
   if ui.is_pressed(:char('s')) { app.game.play_trick(:stifle) }
-  if ui.every("beat", beat_length) { app.game.tick() }
+  if app.game.outcome() is none {
+    if ui.every("beat", beat_length) { app.game.tick() }
+  } else if ui.after("last look", last_look) {
+    app.show_family_tree()
+  }
+
   page(
     "arrows hop   space nudge   s stifle   q quit",
     (edit frame) => play_view.draw(edit frame, app.game),
   )
+}
+
+fn show_closing(edit app: App) {
+  if pressed_direction() is some(direction) { app.select_relative(direction) }
+  if ui.is_pressed(:char('r')) { app.play(app.seed) }
+  if ui.is_pressed(:char('n')) { app.play(app.seed +% 1) }  // Any other seed will do.
+
+  :closing(family, selected) = app.screen else return
+  page("arrows explore   r replay hall {app.seed}   n new hall   q quit", (edit frame) => {
+    closing_view.draw(edit frame, app.game, family, selected)
+  })
 }
 
 fn pressed_direction() -> Direction? {

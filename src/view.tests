@@ -1,4 +1,5 @@
 // A Session runs the view with no terminal.
+import ./bots
 import ./fixtures { seating_with }
 import ./game { Game }
 
@@ -83,4 +84,27 @@ test "a gaffe is marked ahead of time, and calls for a nudge when it lands" {
   player.press(" ")
   expect player.sees("Perfect timing! +200") and player.sees("Score 250")
   expect not player.sees("Nudge now!")
+}
+
+test "the end is announced in the hall, and then the family tree appears" {
+  var player = Player.new()
+  player.wait(10)
+  player.press(right)
+  player.wait(70)
+  expect player.sees("THE GIGGLE HAS DIED OUT") and player.sees("(-_-)  (-_-)")
+  player.wait(25)
+  expect player.sees("G24─────G25") and player.sees("2 laughs  ·  2 guests  ·  2 generations")
+  expect player.sees("G24 started it all") and player.sees("Generation 1, with 1 descendant ")
+  player.press(right)
+  expect player.sees("G25 caught it from G24, 0:01 in, during The Procession.")
+}
+
+test "after a win, r replays the same hall and n starts another" {
+  var player = Player.new()
+  player.app.game = bots.play(:careful, 0)
+  player.wait(26)
+  expect player.sees("THE GIGGLE LIVES!") and player.sees("as a Proper Fit of the Giggles.")
+  (key, seed) = each(("r", u32(7)), ("n", u32(8)))
+  player.press(key)
+  expect player.app.game == App.new(seed).game and player.sees("2:36 to go")
 }

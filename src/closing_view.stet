@@ -1,0 +1,80 @@
+// Draws the closing screen: how it ended, and the family tree of every laugh.
+import extra/tui { Frame }
+import ./ceremony { clock, part_at }
+import ./family { Family }
+import ./game { Game, Outcome }
+import ./hall { Hall }
+import ./palette { put_centered }
+import ./tree_view
+
+pub table headline(outcome: Outcome) -> Str {
+  :survived => "THE GIGGLE LIVES!"
+  :died_out => "THE GIGGLE HAS DIED OUT"
+  :uproar   => "UPROAR!"
+}
+
+// For scale, the careful player in bots.tests wins with about 14,000.
+table rank(score: Size) -> Str {
+  0..=9_999       => "a Faint Smirk"
+  10_000..=12_999 => "a Persistent Titter"
+  13_000..=15_999 => "a Proper Fit of the Giggles"
+  else            => "the Stuff of Legend"
+}
+
+pub fn draw(edit frame: Frame, game: Game, family: Family, selected: Size) {
+  outcome = game.outcome() else panic("the closing screen follows the end of the game")
+  put_centered(
+    edit frame,
+    0,
+    headline(outcome),
+    if outcome is :survived { palette.merry } else { palette.danger },
+  )
+  put_centered(edit frame, 1, epitaph(game, outcome), palette.plain)
+  put_centered(edit frame, 2, totals(game, family), palette.strong)
+
+  width = frame.columns - 2
+  draw_heading(edit frame, 4, "The family tree")
+  frame.put_frame(1, 5, tree_view.draw(game.hall, family, selected, :map, (width, 7)))
+  draw_heading(edit frame, 12, "Up close")
+  frame.put_frame(1, 13, tree_view.draw(game.hall, family, selected, :names, (width, 7)))
+
+  member = family.members[selected]
+  descendants = member.descendants.with_noun("descendant", "descendants")
+  draw_heading(edit frame, 20, "Generation {member.generation + 1}, with {descendants}")
+  frame.put(1, 21, origin(game.hall, selected), palette.plain)
+}
+
+fn draw_heading(edit frame: Frame, row: Int, title: Str) {
+  frame.put(1, row, "┄".repeat(frame.columns - 2), palette.faint)
+  frame.put(1, row, "{title} ", palette.strong)
+}
+
+fn epitaph(game: Game, outcome: Outcome) -> Text {
+  title = part_at(game.now).title
+  match outcome {
+    :survived => "It reaches the sandwiches, and is hailed as {rank(game.score)}."
+    :died_out => "It was last heard during {title}. Dignity prevails."
+    :uproar => "The usher cleared the hall during {title}."
+  }
+}
+
+fn totals(game: Game, family: Family) -> Text {
+  laughs = game.hall.laughs
+  guests = Set.of(laughs.map(laugh => laugh.seat))
+  parts = [
+    "Score {game.score.with_commas()}",
+    laughs.size.with_noun("laugh", "laughs"),
+    guests.size.with_noun("guest", "guests"),
+    family.generation_count().with_noun("generation", "generations"),
+  ]
+
+  parts.join("  ·  ")
+}
+
+fn origin(hall: Hall, index: Size) -> Text {
+  laugh = hall.laughs[index]
+  name = hall.seating.guests[laugh.seat].name
+  source = laugh.source else return "{name} started it all, and still can't say why."
+  culprit = hall.seating.guests[hall.laughs[source].seat].name
+  "{name} caught it from {culprit}, {clock(laugh.began)} in, during {part_at(laugh.began).title}."
+}
