@@ -3,9 +3,9 @@ import ./family { Family }
 import ./game { Game }
 import ./seating { Direction, Seating }
 
-pub type Screen = playing | closing(family: Family, selected: Size)
+pub type Screen = title | playing | paused | closing(family: Family, selected: Size)
 
-pub data App { seed: u32, game: Game, screen: Screen = :playing }
+pub data App { seed: u32, game: Game, screen: Screen = :title }
 
 pub fn App.new(seed: u32) -> App { App { seed, game: Game.new(Seating.new(seed)) } }
 

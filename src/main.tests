@@ -13,10 +13,24 @@ with Env = FakeEnv.new(),
 test "q quits, and the terminal is put back" {
   // If the q were lost, the program would rightly keep running.
   run_as_written()
-  Stdin.after(1s, "l")
+  Stdin.after(1s, " ")
   Stdin.after(2s, "q")
   expect main() == 0 and Terminal.mode is :normal
   expect Stdout.out.contains("The Procession")
+}
+
+test "--seed chooses the hall" {
+  run_as_written()
+  Env.arguments = ["--seed", "3"]
+  Stdin.after(1s, " ")
+  Stdin.after(15s, "q")
+  expect main() == 0 and Stdout.out.contains("hall 3 ")
+}
+
+test "a seed that's out of range is refused" {
+  run_as_written()  // A damaged copy of one of these could be a good seed.
+  Env.arguments = ["--seed", each("-1", "4294967296", "soon")]
+  expect main() == 2
 }
 
 test "Ctrl-C isn't a success" {

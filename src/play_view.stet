@@ -45,7 +45,7 @@ pub fn draw(edit frame: Frame, game: Game) {
 }
 
 // Takes the place of the news, below the hall.
-pub fn draw_banner(edit frame: Frame, text: Str) {
+fn draw_banner(edit frame: Frame, text: Str) {
   style = Style { ..palette.merry, reverse: true }
   frame.put(1, 22, " ".repeat(frame.columns - 2), style)
   palette.put_centered(edit frame, 22, text, style)

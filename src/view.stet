@@ -4,6 +4,7 @@ import extra/tui { Frame, Key }
 import ./app { App }
 import ./ceremony { beat_length }
 import ./closing_view
+import ./help_view
 import ./palette
 import ./play_view
 import ./seating { Direction }
@@ -28,6 +29,8 @@ pub fn show(edit app: App) {
       )
     } else {
       match app.screen {
+        :title => show_help(edit app, "space begin   q quit")
+        :paused => show_help(edit app, "PAUSED   space go on   q quit")
         :playing => show_ceremony(edit app)
         :closing(_, _) => show_closing(edit app)
       }
@@ -37,18 +40,27 @@ pub fn show(edit app: App) {
   if ui.is_pressed(:char('q')) { ui.quit() }
 }
 
+fn show_help(edit app: App, keys: Str) {
+  if ui.is_pressed(:char(' ')) or ui.is_pressed(:enter) or ui.is_pressed(:char('p')) {
+    app.screen = :playing
+  }
+
+  page(keys, (edit frame) => help_view.draw(edit frame))
+}
+
 fn show_ceremony(edit app: App) {
   if pressed_direction() is some(direction) { app.game.hop(direction) }
   if ui.is_pressed(:char(' ')) { app.game.play_trick(:nudge) }
   if ui.is_pressed(:char('s')) { app.game.play_trick(:stifle) }
   if app.game.outcome() is none {
+    if ui.is_pressed(:char('p')) { app.screen = :paused }
     if ui.every("beat", beat_length) { app.game.tick() }
   } else if ui.after("last look", last_look) {
     app.show_family_tree()
   }
 
   page(
-    "arrows hop   space nudge   s stifle   q quit",
+    "arrows hop   space nudge   s stifle   p pause   q quit",
     (edit frame) => play_view.draw(edit frame, app.game),
   )
 }

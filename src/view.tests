@@ -9,7 +9,11 @@ type Player { app: App, session: ui.Session, screen: Text = "" }
 
 fn Player.new() -> Player {
   game = Game.new(seating_with(friends: [0, 1, 11], honkers: [2]))
-  var player = Player { app: App { seed: 7, game }, session: ui.Session.new((80, 24)) }
+  var player = Player {
+    app: App { seed: 7, game, screen: :playing },
+    session: ui.Session.new((80, 24)),
+  }
+
   player.look()
   player
 }
@@ -107,4 +111,45 @@ test "after a win, r replays the same hall and n starts another" {
   (key, seed) = each(("r", u32(7)), ("n", u32(8)))
   player.press(key)
   expect player.app.game == App.new(seed).game and player.sees("2:36 to go")
+}
+
+test "the title screen waits for Space, which doesn't also nudge" {
+  var player = Player.new()
+  player.app = App.new(7)
+  player.wait(10)
+  expect player.sees("You are a giggle") and player.app.game.now == 0
+  player.press(" ")
+  expect player.sees("is quivering") and player.sees("Breath ●●●●")
+}
+
+test "nothing happens during a pause" {
+  var player = Player.new()
+  player.wait(10)
+  before = player.app.game
+  player.press("pls")
+  player.wait(100)
+  expect player.sees("PAUSED") and player.app.game == before
+  player.press("p")
+  player.wait(1)
+  expect player.app.game.now == 11
+}
+
+test "no keys, waits or window sizes leave the player without a way to quit" (
+  steps: List<(u8, u8)>,
+  columns: u8,
+  rows: u8,
+) {
+  set_time_limit(120s)
+  var player = Player.new()
+  for (choice, beats) in steps {
+    events = player.session.active_events().filter(event => event is not :key(:char('q'), _))
+    player.session.send_event(events[choice % events.size])
+    player.look()
+    player.wait(beats % 16)
+    expect player.sees("q quit")
+  }
+
+  player.session.resize((Int(columns), Int(rows)))
+  player.press("q")
+  expect player.session.has_quit()
 }

@@ -1,6 +1,5 @@
 // Types into the built program, PROGRAM, on a terminal of its own, and checks what it draws.
-//
-// Keep this to starting, a key or two and quitting. Test whole screens with a ui.Session.
+// It plays one short game, from the title screen to the family tree.
 import exec
 import net
 import settings
@@ -25,13 +24,18 @@ fn main() {
     input_permit: exec.any_input(),
   }
 
-  // To pass arguments, write "{program} ARG" in place of `program`.
   :started(child) = exec.start(program, options) else panic("it didn't start")
   terminal = Exec.stream(child, :input) else panic("it has no terminal")
   var screen = tui.Pane.new(80, 24, 0)
+  wait_for(terminal, edit screen, "You are a giggle")
+  terminal.add(" ".bytes)
   wait_for(terminal, edit screen, "is tittering")
-  terminal.add("l".bytes)
-  wait_for(terminal, edit screen, "has caught it")
+
+  // Both gigglers are stifled, so no friend catches it, whatever the seating is.
+  terminal.add("lshs".bytes)
+  wait_for(terminal, edit screen, "is holding it in")
+  wait_for(terminal, edit screen, "The family tree")
+  wait_for(terminal, edit screen, "2 laughs")
   terminal.add("q".bytes)
 
   // Read to the end, since it can't end while the terminal's buffer is full.
