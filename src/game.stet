@@ -1,6 +1,8 @@
 // One ceremony, from the first quiver to its outcome. This module knows nothing about the screen.
 import ./ceremony { Beat, is_funny, part_at, total_beats }
-import ./hall { Hall }
+import ./hall {
+  Hall, keeps_the_record, records_each_new_giggle, sources_were_giggling, spares_the_recovering,
+}
 import ./mood { Trick }
 import ./seating { Direction, Seat, Seating, distance, neighbor, seat_count }
 import ./usher { Usher }
@@ -42,6 +44,12 @@ pub type Game {
   // The player is in a giggling guest, as long as there is one.
   claim @hall.moods[@host] is :giggling(_) or nobody_giggles(@hall)
 
+  // The hall's rules also hold across a whole move or beat, which may change the hall twice.
+  claim every pub method { keeps_the_record(old @hall, @hall) }
+  claim every pub method { sources_were_giggling(old @hall, @hall) }
+  claim every pub method { records_each_new_giggle(old @hall, @hall) }
+  claim every pub method { spares_the_recovering(old @hall, @hall) }
+
   // The usher comes closer only while the noise is more than the ceremony covers.
   claim every pub method {
     if @usher.steps() > (old @usher).steps() or @visits != old @visits {
@@ -61,6 +69,7 @@ pub fn Game.new(take plan: Seating) -> Game {
 pub fn Game.outcome(self) -> Outcome? {
   claim if result is none or result == :survived { @hall.moods[@host] is :giggling(_) }
   claim if result == :died_out { nobody_giggles(@hall) }
+  claim (result == :uproar) == (@visits >= max_visits)
 
   if @visits >= max_visits { return :uproar }
   if @hall.moods[@host] is not :giggling(_) { return :died_out }

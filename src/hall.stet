@@ -28,6 +28,7 @@ pub type Hall {
   claim every method { sources_were_giggling(old self, self) }
   claim every method { records_each_new_giggle(old self, self) }
   claim every method { spares_the_recovering(old self, self) }
+  claim every method { giggles_end_in_stone(old self, self) }
 
 pub spec fn has_laugh(mood: Mood, laugh: Int) -> Bool {
   mood is :giggling(giggle) and giggle.laugh == laugh
@@ -75,6 +76,15 @@ pub spec fn spares_the_recovering(was: Hall, now: Hall) -> Bool {
   }
 }
 
+// Nobody skips their recovery, or starts on a short one.
+spec fn giggles_end_in_stone(was: Hall, now: Hall) -> Bool {
+  every seat in 0..seat_count {
+    if was.moods[seat] is :giggling(_) {
+      now.moods[seat] is :giggling(_) or now.moods[seat] == :stony(recovery_time)
+    }
+  }
+}
+
 pub fn Hall.new(take seating: Seating, first: Seat) -> Hall {
   var moods = [Mood.calm; seat_count]
   moods[first] = :giggling(Giggle.new(0))
@@ -84,6 +94,9 @@ pub fn Hall.new(take seating: Seating, first: Seat) -> Hall {
 pub fn Hall.giggler_count(self) -> Size { @moods.count(mood => mood is :giggling(_)) }
 
 pub fn Hall.noise_at(self, seat: Seat) -> Int {
+  // The player is never blamed for a guest who isn't giggling, or who is holding it in.
+  claim (result != 0) == (@moods[seat] is :giggling(heard) and heard.stage is not :held)
+
   :giggling(giggle) = @moods[seat] else return 0
   if @seating.guests[seat].is_honker { 2 * giggle.stage.noise } else { giggle.stage.noise }
 }

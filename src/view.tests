@@ -153,3 +153,14 @@ test "no keys, waits or window sizes leave the player without a way to quit" (
   player.press("q")
   expect player.session.has_quit()
 }
+
+test "the usher can be seen coming, and then glaring" {
+  var player = Player.new()
+  player.app.game = Game.new(seating_with(honkers: [24, 25, 26, 27]))
+  player.press(" l l l k")
+  expect player.sees("!!! 33/22") and player.sees("[u_u]")
+  player.wait(4)
+  expect player.sees("[ò_ó]") and player.sees("Usher's visits 0/3")
+  player.wait(4)
+  expect player.sees("SHHH!") and player.sees("along row 3") and player.sees("Usher's visits 1/3")
+}
