@@ -19,7 +19,7 @@ table advice(stage: Stage) -> Str {
   :quiver => "is quivering. It isn't catching yet."
   :titter => "is tittering. Hop to pass it on!"
   :burst  => "is laughing out loud. Friends catch it!"
-  :wheeze => "is running out of giggle."
+  :wheeze => "is running out. A nudge may revive them."
   :held   => "is holding it in, without a sound."
   :snort  => "was stifled too late, and snorts!"
 }
