@@ -13,3 +13,17 @@
 4. While the game goes on I'm in a guest who is giggling, and I'm never told that the giggle died
    out while somebody still has it.
 5. The family tree shows every laugh once, joined to the laugh that caused it.
+
+## Other rules
+- Time moves in beats of a tenth of a second. It stands still while the window is too small.
+- Only the seating plan is random. The same seed and the same moves at the same beats give the same game.
+- A party has at most four guests, and only those of them who sit next to each other are friends.
+- If several friends burst at once, the source is the first of left, right, in front and behind.
+- A quiver or a wheeze makes 1 noise, a titter 2, a burst 4 and a snort 6. A snort doesn't set off friends.
+- Each laugh can be nudged once. A wheeze can't be stifled.
+- The player has four breaths, and gets one back every two seconds. A trick that does nothing is free.
+- Each gaffe pays its bonus once, in the two seconds after it has been said.
+- The usher walks faster the further the noise is over the cover, and backs off when it's at or under it.
+- His glare turns the row's calm guests stony too, and doesn't lengthen a recovery that has begun. If
+  rows tie, he picks the one nearest the front. He hears nothing for the two seconds that he glares.
+- Nothing is saved between games.
