@@ -93,7 +93,21 @@ pub fn Hall.new(take seating: Seating, first: Seat) -> Hall {
 
 pub fn Hall.giggler_count(self) -> Size { @moods.count(mood => mood is :giggling(_)) }
 
+// The figures of NOTES.md. They're kept apart from Stage's table so that they can check it.
+spec fn loudness(mood: Mood) -> Int {
+  :giggling(giggle) = mood else return 0
+  match giggle.stage {
+    :held => 0
+    :quiver | :wheeze => 1
+    :titter => 2
+    :burst => 4
+    :snort => 6
+  }
+}
+
 pub fn Hall.noise_at(self, seat: Seat) -> Int {
+  claim result == loudness(@moods[seat]) * if @seating.guests[seat].is_honker { 2 } else { 1 }
+
   // The player is never blamed for a guest who isn't giggling, or who is holding it in.
   claim (result != 0) == (@moods[seat] is :giggling(heard) and heard.stage is not :held)
 
@@ -109,10 +123,31 @@ pub fn Hall.noise(self) -> Int {
   total
 }
 
-// A tie goes to the row that's nearest the front.
+// The noise from those seats of a row that come before `end`.
+spec fn row_noise_before(audience: Hall, row: Int, end: Int) -> Int {
+  range_list(0, end).sum(seat => if 0 <= seat < seat_count and row_of(seat) == row {
+    audience.noise_at(seat)
+  } else {
+    0
+  })
+}
+
+spec fn row_noise(audience: Hall, row: Int) -> Int { row_noise_before(audience, row, seat_count) }
+
 pub fn Hall.noisiest_row(self) -> Int {
+  claim 0 <= result < row_count
+  claim every row in 0..row_count { row_noise(self, row) <= row_noise(self, result) }
+
+  // A tie goes to the row that's nearest the front.
+  claim every row in 0..result { row_noise(self, row) < row_noise(self, result) }
+
   var totals = [0; row_count]
-  for seat in 0..seat_count { totals[row_of(seat)] += @noise_at(seat) }
+  for seat in 0..seat_count {
+    invariant every row in 0..row_count { totals[row] == row_noise_before(self, row, seat) }
+
+    totals[row_of(seat)] += @noise_at(seat)
+  }
+
   totals.find_max_by(total => total) else panic("the hall has rows")
 }
 

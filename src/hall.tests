@@ -58,6 +58,13 @@ test "noise adds up, and a honker's counts twice" {
   expect hall.noise() == 2 * 4 + 1
 }
 
+test "a snort makes 6 noise, or 12 from a honker" {
+  (seat, noise) = each((23, 6), (24, 12))
+  var hall = Hall.new(seating_with(honkers: [24]), seat)
+  expect hall.play_trick(seat, :nudge) and hall.play_trick(seat, :stifle)
+  expect hall.noise() == noise
+}
+
 test "the noisiest row is found by its noise, and a tie goes to the front" {
   var hall = Hall.new(seating_with(), 24)
   hall.wait(8)
