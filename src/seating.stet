@@ -26,18 +26,41 @@ pub table Direction | rows: Int | columns: Int {
   down              | 1         | 0
 }
 
-pub fn row_of(seat: Seat) -> Int { seat / row_size }
+pub fn row_of(seat: Seat) -> Int {
+  claim result * row_size <= seat < (result + 1) * row_size
+
+  seat / row_size
+}
 
 pub fn column_of(seat: Seat) -> Int { seat % row_size }
 
+// True if `other` is the next seat in that direction. This doesn't use Direction's table or the
+// functions above, so that it can check them.
+spec fn is_next_to(seat: Int, direction: Direction, other: Int) -> Bool {
+  match direction {
+    :left => other == seat - 1 and seat % row_size != 0
+    :right => other == seat + 1 and other % row_size != 0
+    :up => other == seat - row_size
+    :down => other == seat + row_size
+  }
+}
+
 // The number of hops from one seat to the other.
 pub fn distance(a: Seat, b: Seat) -> Int {
+  // Other claims use a distance of 1 to mean neighbors.
+  claim (result == 1)
+    == (is_next_to(a, :left, b)
+      or is_next_to(a, :right, b)
+      or is_next_to(a, :up, b)
+      or is_next_to(a, :down, b))
+
   (row_of(a) - row_of(b)).abs() + (column_of(a) - column_of(b)).abs()
 }
 
 // Returns none at the edge of the hall.
 pub fn neighbor(seat: Seat, direction: Direction) -> Seat? {
   claim if result is some(other) { distance(seat, other) == 1 }
+  claim every other in 0..seat_count { (result == other) == is_next_to(seat, direction, other) }
 
   row = row_of(seat) + direction.rows
   column = column_of(seat) + direction.columns
