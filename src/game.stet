@@ -1,7 +1,8 @@
 // One ceremony, from the first quiver to its outcome. This module knows nothing about the screen.
 import ./ceremony { Beat, is_funny, part_at, total_beats }
 import ./hall {
-  Hall, keeps_the_record, records_each_new_giggle, sources_were_giggling, spares_the_recovering,
+  Hall, giggles_end_in_stone, keeps_the_record, records_each_new_giggle, sources_were_giggling,
+  spares_the_recovering,
 }
 import ./mood { Trick }
 import ./seating { Direction, Seat, Seating, distance, neighbor, seat_count }
@@ -44,11 +45,12 @@ pub type Game {
   // The player is in a giggling guest, as long as there is one.
   claim @hall.moods[@host] is :giggling(_) or nobody_giggles(@hall)
 
-  // The hall's rules also hold across a whole move or beat, which may change the hall twice.
+  // The hall's rules also hold across a whole move or beat, however often that changes the hall.
   claim every pub method { keeps_the_record(old @hall, @hall) }
   claim every pub method { sources_were_giggling(old @hall, @hall) }
   claim every pub method { records_each_new_giggle(old @hall, @hall) }
   claim every pub method { spares_the_recovering(old @hall, @hall) }
+  claim every pub method { giggles_end_in_stone(old @hall, @hall) }
 
   // The usher comes closer only while the noise is more than the ceremony covers.
   claim every pub method {
@@ -127,12 +129,11 @@ pub fn Game.tick(edit self) {
   has_arrived = @usher.listen(@hall.noise(), part_at(@now).cover, row)
   if has_arrived { @visits += 1 }
   if @visits >= max_visits { return }
-  if has_arrived { @hall.hush_row(row) }
 
   @now += 1
   @breath = min(@breath + 1, full_breath)
   if not is_funny(@now) { @has_used_gaffe = false }
-  @hall.tick(@now)
+  @hall.tick(@now, hushed_row: if has_arrived { row } else { none })
   if @hall.moods[@host] is not :giggling(_) and nearest_giggler(@hall, @host) is some(refuge) {
     @host = refuge
     @tell(:carried_on(refuge))

@@ -66,6 +66,13 @@ test "noise that the organ covers brings the usher during a silence" {
   expect exposed.news?.0 == :hushed(2) and exposed.hall.giggler_count() == 1
 }
 
+test "a row that the usher hushes is stony for the full twenty seconds" {
+  var game = Game { ..Game.new(seating_with()), now: in_memoriam }
+  game.dash([:left, :left, :down])
+  while game.visits == 0 and game.outcome() is none { game.tick() }
+  expect game.hall.moods[each(20..30)] == :stony(200)
+}
+
 test "the usher's third visit is an uproar" {
   var game = Game { ..Game.new(seating_with()), now: in_memoriam, visits: 2 }
   game.dash([:left, :left, :down])

@@ -77,7 +77,7 @@ pub spec fn spares_the_recovering(was: Hall, now: Hall) -> Bool {
 }
 
 // Nobody skips their recovery, or starts on a short one.
-spec fn giggles_end_in_stone(was: Hall, now: Hall) -> Bool {
+pub spec fn giggles_end_in_stone(was: Hall, now: Hall) -> Bool {
   every seat in 0..seat_count {
     if was.moods[seat] is :giggling(_) {
       now.moods[seat] is :giggling(_) or now.moods[seat] == :stony(recovery_time)
@@ -177,12 +177,15 @@ pub fn Hall.play_trick(edit self, seat: Seat, trick: Trick) -> Bool {
   true
 }
 
-// Lets one beat go by. Whoever is laughing out loud sets off their calm friends.
-pub fn Hall.tick(edit self, now: Beat) {
+// Lets one beat go by. Whoever is laughing out loud sets off their calm friends. The usher's glare
+// comes first, and turns all of `hushed_row` stony, whether they were giggling or not.
+pub fn Hall.tick(edit self, now: Beat, hushed_row: Int? = none) {
   before = @moods
   for seat in 0..seat_count {
-    if before[seat] is :calm
-        and bursting_friend(@seating, before, seat) is some(friend)
+    if hushed_row == row_of(seat) and before[seat] is not :stony(_) {
+      @moods[seat] = :stony(recovery_time)
+    } else if before[seat] is :calm
+        and bursting_friend(@seating, before, seat, hushed_row) is some(friend)
         and before[friend] is :giggling(source) {
       @moods[seat] = :giggling(Giggle.new(@laughs.size))
       @laughs.push(Laugh { seat, began: now, source: source.laugh })
@@ -192,21 +195,18 @@ pub fn Hall.tick(edit self, now: Beat) {
   }
 }
 
-// The usher's glare turns a whole row stony, whether they were giggling or not.
-pub fn Hall.hush_row(edit self, row: Int) {
-  for seat in 0..seat_count {
-    if row_of(seat) == row and @moods[seat] is not :stony(_) {
-      @moods[seat] = :stony(recovery_time)
-    }
-  }
-}
-
 // If several friends are laughing out loud, the first of them gets the credit.
-fn bursting_friend(seating: Seating, moods: [Mood; seat_count], seat: Seat) -> Seat? {
+fn bursting_friend(
+  seating: Seating,
+  moods: [Mood; seat_count],
+  seat: Seat,
+  hushed_row: Int?,
+) -> Seat? {
   claim if result is some(friend) { distance(friend, seat) == 1 }
 
   for direction in Direction.all {
     other = neighbor(seat, direction) else continue
+    if hushed_row == row_of(other) { continue }
     if seating.are_friends(other, seat) and moods[other].giggle()?.stage == :burst { return other }
   }
 

@@ -77,7 +77,21 @@ test "a glare turns one row stony, and no other" {
   var hall = Hall.new(seating_with(), 24)
   hall.wait(8)
   expect hall.pass(24, 14, 8)
-  hall.hush_row(2)
+  hall.tick(9, hushed_row: 2)
   expect hall.moods[20..30].all(mood => mood == :stony(200))
   expect hall.moods.count(mood => mood is :stony(_)) == 10 and hall.giggler_count() == 1
+}
+
+test "a glare stops a burst from leaving its row, or entering it" {
+  var hall = Hall.new(seating_with(friends: [24, 14]), 24)
+  hall.wait(38)
+  hall.tick(39, hushed_row: each(1, 2))
+  expect hall.laughs.size == 1
+}
+
+test "a glare doesn't lengthen a recovery that has begun" {
+  var hall = Hall.new(seating_with(), 24)
+  hall.wait(80)
+  hall.tick(81, hushed_row: 2)
+  expect hall.moods[24] == :stony(189)
 }
