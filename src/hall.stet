@@ -24,6 +24,7 @@ pub type Hall {
     }
   }
 
+  claim every method { @seating == old @seating }
   claim every method { keeps_the_record(old self, self) }
   claim every method { sources_were_giggling(old self, self) }
   claim every method { records_each_new_giggle(old self, self) }
@@ -157,8 +158,9 @@ pub fn Hall.pass(edit self, from: Seat, to: Seat, now: Beat) -> Bool {
     == (distance(from, to) == 1
       and (old @moods)[to] is :calm
       and (old @moods)[from] is :giggling(giggle)
-      and giggle.stage.is_catching)
+      and giggle.stage is :titter | :burst | :snort)
   claim if result { @moods[to] is :giggling(_) } else { self == old self }
+  claim every other in 0..seat_count { other == to or @moods[other] == (old @moods)[other] }
 
   :giggling(source) = @moods[from] else return false
   if not source.stage.is_catching or distance(from, to) != 1 or @moods[to] is not :calm {
@@ -172,16 +174,65 @@ pub fn Hall.pass(edit self, from: Seat, to: Seat, now: Beat) -> Bool {
 
 // Says whether the trick had any effect.
 pub fn Hall.play_trick(edit self, seat: Seat, trick: Trick) -> Bool {
+  claim @laughs == old @laughs
+  claim every other in 0..seat_count { other == seat or @moods[other] == (old @moods)[other] }
+
   next = @moods[seat].giggle()?.after(trick) else return false
   @moods[seat] = :giggling(next)
   true
 }
 
+// Only a burst crosses from one seat to the next by itself, within a party and clear of the glare.
+spec fn sets_off(audience: Hall, from: Seat, to: Seat, hushed_row: Int?) -> Bool {
+  audience.moods[from] is :giggling(giggle)
+    and giggle.stage is :burst
+    and audience.moods[to] is :calm
+    and distance(from, to) == 1
+    and audience.seating.guests[from].party == audience.seating.guests[to].party
+    and hushed_row != row_of(from)
+    and hushed_row != row_of(to)
+}
+
+// What a beat may do to one guest. A glare doesn't lengthen a recovery that has begun.
+spec fn is_a_beat_on(was: Mood, now: Mood, is_hushed: Bool) -> Bool {
+  match was {
+    :calm | :giggling(_) if is_hushed => now == :stony(recovery_time)
+    :calm => now is :calm or (now is :giggling(giggle) and giggle == Giggle.new(giggle.laugh))
+    :giggling(_) | :stony(_) => now == was.a_beat_later()
+  }
+}
+
 // Lets one beat go by. Whoever is laughing out loud sets off their calm friends. The usher's glare
 // comes first, and turns all of `hushed_row` stony, whether they were giggling or not.
 pub fn Hall.tick(edit self, now: Beat, hushed_row: Int? = none) {
+  // Each new laugh was set off by its recorded source, and nobody who is set off escapes.
+  claim every index in (old @laughs).size..@laughs.size {
+    @laughs[index].source is some(cause)
+      and sets_off(old self, @laughs[cause].seat, @laughs[index].seat, hushed_row)
+  }
+
+  claim every from in 0..seat_count {
+    every to in 0..seat_count {
+      if sets_off(old self, from, to, hushed_row) { @moods[to] is :giggling(_) }
+    }
+  }
+
+  claim every seat in 0..seat_count {
+    is_a_beat_on((old @moods)[seat], @moods[seat], hushed_row == row_of(seat))
+  }
+
   before = @moods
   for seat in 0..seat_count {
+    invariant every done in 0..seat {
+      is_a_beat_on(before[done], @moods[done], hushed_row == row_of(done))
+    }
+
+    invariant every done in 0..seat {
+      every from in 0..seat_count {
+        if sets_off(old self, from, done, hushed_row) { @moods[done] is :giggling(_) }
+      }
+    }
+
     if hushed_row == row_of(seat) and before[seat] is not :stony(_) {
       @moods[seat] = :stony(recovery_time)
     } else if before[seat] is :calm
@@ -203,6 +254,11 @@ fn bursting_friend(
   hushed_row: Int?,
 ) -> Seat? {
   claim if result is some(friend) { distance(friend, seat) == 1 }
+  claim every missed in 0..seat_count {
+    if result is none and seating.are_friends(missed, seat) and hushed_row != row_of(missed) {
+      moods[missed].giggle()?.stage != :burst
+    }
+  }
 
   for direction in Direction.all {
     other = neighbor(seat, direction) else continue

@@ -37,6 +37,24 @@ test "a guest whose two friends burst together gets one source" {
   expect hall.lineage() == [(0, none), (1, 0), (10, 0), (11, 2)]
 }
 
+test "of the friends who burst at once, the source is the first of left, right, front and behind" {
+  seats: List<Seat> = [23, 25, 14, 34]
+  first = each(0..4)
+  var moods = [Mood.calm; seat_count]
+  for seat in seats[first..] {
+    moods[seat] = :giggling(Giggle { laugh: 0, stage: :burst, left: 1 })
+  }
+
+  expect bursting_friend(seating_with(friends: seats + [24]), moods, 24, none) == seats[first]
+}
+
+test "a snort doesn't set off a friend, but can be passed to one" {
+  var hall = Hall.new(seating_with(friends: [24, 25]), 24)
+  expect hall.play_trick(24, :nudge) and hall.play_trick(24, :stifle)
+  hall.wait(11)
+  expect hall.moods[25] == :calm and hall.pass(24, 25, 11)
+}
+
 test "a guest can't catch it again until the last beat of their recovery is over" {
   var hall = Hall.new(seating_with(), 0)
   path: List<Seat> = [0, 1, 2, 12, 22, 21, 20, 10]
