@@ -1,8 +1,8 @@
 // One ceremony, from the first quiver to its outcome. This module knows nothing about the screen.
 import ./ceremony { Beat, is_funny, part_at, total_beats }
 import ./hall {
-  Hall, giggles_end_in_stone, keeps_the_record, records_each_new_giggle, sources_were_giggling,
-  spares_the_recovering,
+  Hall, dates_new_laughs, giggles_end_in_stone, keeps_the_record, records_each_new_giggle,
+  recovers_by, sources_were_giggling, spares_the_recovering,
 }
 import ./mood { Trick }
 import ./seating { Direction, Seat, Seating, distance, neighbor, seat_count }
@@ -52,6 +52,10 @@ pub type Game {
   claim every pub method { spares_the_recovering(old @hall, @hall) }
   claim every pub method { giggles_end_in_stone(old @hall, @hall) }
 
+  // The record and the recoveries both keep the ceremony's time, so no key can hurry a recovery.
+  claim every pub method { dates_new_laughs(old @hall, @hall, @now) }
+  claim every pub method { recovers_by(old @hall, @hall, @now - old @now) }
+
   // The usher comes closer only while the noise is more than the ceremony covers.
   claim every pub method {
     if @usher.steps() > (old @usher).steps() or @visits != old @visits {
@@ -80,6 +84,8 @@ pub fn Game.outcome(self) -> Outcome? {
 
 // Moves the player to a neighbor who is already giggling, or who catches it now.
 pub fn Game.hop(edit self, direction: Direction) {
+  claim @now == old @now
+
   if @outcome() is not none { return }
   target = neighbor(@host, direction) else return
   match @hall.moods[target] {
@@ -96,6 +102,8 @@ pub fn Game.hop(edit self, direction: Direction) {
 
 // Nudges or stifles the host. A trick that has no effect costs no breath.
 pub fn Game.play_trick(edit self, trick: Trick) {
+  claim @now == old @now
+
   if @outcome() is not none { return }
   if @breath < breath_per_trick { return @tell(:out_of_breath) }
   if not @hall.play_trick(@host, trick) { return @tell(:no_effect(trick, @host)) }
@@ -122,6 +130,8 @@ fn Game.points_for_this_beat(self) -> Int {
 
 // Lets one beat go by. The usher judges the noise that the player has just seen on the screen.
 pub fn Game.tick(edit self) {
+  claim @now == old @now + if (old self).outcome() is none and @visits < max_visits { 1 } else { 0 }
+
   if @outcome() is not none { return }
   @score += @points_for_this_beat()
 

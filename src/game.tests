@@ -46,6 +46,22 @@ test "burning through a row leaves nowhere to return to" {
   expect game.host == 20 and game.news?.0 == :bounced_off(21)
 }
 
+test "holding a key against a stony guest changes nothing in the hall" {
+  var game = Game.new(seating_with())
+  game.dash([:left])
+  game.wait(62)
+  before = game
+  for _ in 0..300 { game.hop(:right) }
+  expect game == Game { ..before, news: (:bounced_off(24), 70) }
+}
+
+test "each laugh is recorded at the beat when it began, whether from a hop or from a friend" {
+  var game = Game { ..Game.new(seating_with(friends: [24, 25])), now: 100 }
+  game.dash([:left])
+  game.wait(31)
+  expect game.hall.laughs[1..].map(laugh => (laugh.seat, laugh.began)) == [(23, 108), (25, 139)]
+}
+
 test "when the host turns stony, the player carries on in the nearest giggler" {
   var game = Game.new(seating_with())
   game.dash([:left, :left, :right, :right])

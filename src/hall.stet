@@ -24,6 +24,11 @@ pub type Hall {
     }
   }
 
+  // Nobody stays stony once their time is up.
+  claim every seat in 0..seat_count {
+    if @moods[seat] is :stony(left) { 1 <= left <= recovery_time }
+  }
+
   claim every method { @seating == old @seating }
   claim every method { keeps_the_record(old self, self) }
   claim every method { sources_were_giggling(old self, self) }
@@ -64,6 +69,10 @@ pub spec fn records_each_new_giggle(was: Hall, now: Hall) -> Bool {
     }
 }
 
+pub spec fn dates_new_laughs(was: Hall, now: Hall, beat: Int) -> Bool {
+  every index in was.laughs.size..now.laughs.size { now.laughs[index].began == beat }
+}
+
 // A stony guest doesn't start giggling, and recovers by no more than a beat.
 pub spec fn spares_the_recovering(was: Hall, now: Hall) -> Bool {
   every seat in 0..seat_count {
@@ -73,6 +82,15 @@ pub spec fn spares_the_recovering(was: Hall, now: Hall) -> Bool {
         :stony(left) => left >= before - 1
         :calm => before <= 1
       }
+    }
+  }
+}
+
+// Each recovery that had begun is exactly this many beats further on.
+pub spec fn recovers_by(was: Hall, now: Hall, beats: Int) -> Bool {
+  every seat in 0..seat_count {
+    if was.moods[seat] is :stony(before) {
+      if now.moods[seat] is :stony(left) { left == before - beats } else { before <= beats }
     }
   }
 }
@@ -160,6 +178,7 @@ pub fn Hall.pass(edit self, from: Seat, to: Seat, now: Beat) -> Bool {
       and (old @moods)[from] is :giggling(giggle)
       and giggle.stage is :titter | :burst | :snort)
   claim if result { @moods[to] is :giggling(_) } else { self == old self }
+  claim dates_new_laughs(old self, self, now)
   claim every other in 0..seat_count { other == to or @moods[other] == (old @moods)[other] }
 
   :giggling(source) = @moods[from] else return false
@@ -205,6 +224,8 @@ spec fn is_a_beat_on(was: Mood, now: Mood, is_hushed: Bool) -> Bool {
 // Lets one beat go by. Whoever is laughing out loud sets off their calm friends. The usher's glare
 // comes first, and turns all of `hushed_row` stony, whether they were giggling or not.
 pub fn Hall.tick(edit self, now: Beat, hushed_row: Int? = none) {
+  claim dates_new_laughs(old self, self, now)
+
   // Each new laugh was set off by its recorded source, and nobody who is set off escapes.
   claim every index in (old @laughs).size..@laughs.size {
     @laughs[index].source is some(cause)
