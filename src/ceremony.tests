@@ -1,3 +1,4 @@
+expect beat_length * beats_per_second == 1s
 expect clock(total_beats) == "2:36"  // There are 39 lines of four seconds each.
 expect clock(659) == "1:05"
 

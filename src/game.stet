@@ -1,10 +1,10 @@
 // One ceremony, from the first quiver to its outcome. This module knows nothing about the screen.
-import ./ceremony { Beat, is_funny, part_at, total_beats }
+import ./ceremony { Beat, beats_per_second, is_funny, part_at, total_beats }
 import ./hall {
   Hall, dates_new_laughs, giggles_end_in_stone, keeps_the_record, records_each_new_giggle,
   recovers_by, sources_were_giggling, spares_the_recovering,
 }
-import ./mood { Trick }
+import ./mood { Mood, Trick, recovery_time }
 import ./seating { Direction, Seat, Seating, distance, neighbor, seat_count }
 import ./usher { Usher }
 
@@ -45,6 +45,24 @@ pub type Game {
   // The player is in a giggling guest, as long as there is one.
   claim @hall.moods[@host] is :giggling(_) or nobody_giggles(@hall)
 
+  // The family tree never dates a laugh in the future, or before the one that caused it.
+  claim every laugh in @hall.laughs {
+    laugh.began <= @now
+      and if laugh.source is some(source) { @hall.laughs[source].began <= laugh.began }
+  }
+
+  // However the game is played, no guest starts two giggles within twenty seconds.
+  claim every later in 0..@hall.laughs.size {
+    every earlier in 0..later {
+      if @hall.laughs[earlier].seat == @hall.laughs[later].seat {
+        @hall.laughs[later].began - @hall.laughs[earlier].began > 20 * beats_per_second
+      }
+    }
+  }
+  claim every laugh in @hall.laughs {
+    @now + soonest_calm(@hall.moods[laugh.seat]) - laugh.began > 20 * beats_per_second
+  }
+
   // The hall's rules also hold across a whole move or beat, however often that changes the hall.
   claim every pub method { keeps_the_record(old @hall, @hall) }
   claim every pub method { sources_were_giggling(old @hall, @hall) }
@@ -65,6 +83,15 @@ pub type Game {
 
 spec fn nobody_giggles(audience: Hall) -> Bool {
   every seat in 0..seat_count { audience.moods[seat] is not :giggling(_) }
+}
+
+// No guest in this mood can be calm in fewer beats.
+spec fn soonest_calm(feeling: Mood) -> Int {
+  match feeling {
+    :calm => 0
+    :stony(left) => left
+    :giggling(_) => 1 + recovery_time
+  }
 }
 
 pub fn Game.new(take plan: Seating) -> Game {
