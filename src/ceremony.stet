@@ -159,6 +159,24 @@ fn flatten(parts: [Part]) -> List<(Int, Line)> {
 
 pub fn part_at(beat: Beat) -> read Part { program[script[beat / beats_per_line].0] }
 
+// Walks through the program without the script's help, to see that `part_at` finds each beat's
+// part.
+fn finds_every_part() -> Bool {
+  var beat = 0
+  for part in program {
+    for _ in 0..part.lines.size * beats_per_line {
+      if part_at(beat) != part { return false }
+      beat += 1
+    }
+  }
+
+  beat == total_beats
+}
+
+const is_every_part_found = finds_every_part()
+
+pub proof fn parts_follow_the_program() { claim is_every_part_found }
+
 // As much of the current line as has been spoken.
 pub fn words_at(beat: Beat) -> Text {
   text = script[beat / beats_per_line].1.text

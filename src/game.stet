@@ -5,7 +5,7 @@ import ./hall {
   recovers_by, sources_were_giggling, spares_the_recovering,
 }
 import ./mood { Mood, Trick, recovery_time }
-import ./seating { Direction, Seat, Seating, distance, neighbor, seat_count }
+import ./seating { Direction, Seat, Seating, distance, neighbor, row_of, seat_count }
 import ./usher { Usher }
 
 // The usher's last visit is an uproar.
@@ -78,6 +78,19 @@ pub type Game {
   claim every pub method {
     if @usher.steps() > (old @usher).steps() or @visits != old @visits {
       (old @hall).noise() > part_at(old @now).cover
+    }
+  }
+
+  // A visit is counted just when he arrives, and nothing else turns a calm guest stony.
+  claim every pub method {
+    @visits
+      == old @visits + if old @usher is :listening(_) and @usher is :glaring(_, _) { 1 } else { 0 }
+  }
+  claim every pub method {
+    every seat in 0..seat_count {
+      if (old @hall).moods[seat] is :calm and @hall.moods[seat] is :stony(_) {
+        @visits > old @visits and @usher is :glaring(row, _) and row == row_of(seat)
+      }
     }
   }
 
@@ -158,6 +171,25 @@ fn Game.points_for_this_beat(self) -> Int {
 // Lets one beat go by. The usher judges the noise that the player has just seen on the screen.
 pub fn Game.tick(edit self) {
   claim @now == old @now + if (old self).outcome() is none and @visits < max_visits { 1 } else { 0 }
+
+  // While he listens, too much noise always brings the usher, and otherwise he backs off.
+  claim if (old self).outcome() is none and old @usher is :listening(steps) {
+    if (old @hall).noise() > part_at(old @now).cover {
+      @usher is :glaring(_, _) or @usher.steps() > steps
+    } else {
+      @usher.steps() == max(steps - 1, 0)
+    }
+  }
+
+  // Each visit but the last turns the noisiest row to stone. A recovery that has begun just runs
+  // on.
+  claim if old @visits < @visits < max_visits {
+    every seat in 0..seat_count {
+      if row_of(seat) == (old @hall).noisiest_row() and (old @hall).moods[seat] is not :stony(_) {
+        @hall.moods[seat] == :stony(recovery_time)
+      }
+    }
+  }
 
   if @outcome() is not none { return }
   @score += @points_for_this_beat()

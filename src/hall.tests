@@ -109,7 +109,8 @@ test "a glare stops a burst from leaving its row, or entering it" {
 
 test "a glare doesn't lengthen a recovery that has begun" {
   var hall = Hall.new(seating_with(), 24)
-  hall.wait(80)
-  hall.tick(81, hushed_row: 2)
-  expect hall.moods[24] == :stony(189)
+  (beats, mood) = each((80, Mood.stony(189)), (269, Mood.calm))
+  hall.wait(beats)
+  hall.tick(beats + 1, hushed_row: 2)
+  expect hall.moods[24] == mood
 }

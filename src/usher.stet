@@ -20,6 +20,7 @@ pub fn Usher.listen(edit self, noise: Int, cover: Int, noisiest_row: Int) -> Boo
   claim if noise <= cover { not result and @steps() <= (old self).steps() }
   claim if noise > cover and old self is :listening(before) { result or @steps() > before }
   claim result == (old self is :listening(_) and self is :glaring(_, _))
+  claim if result { self == :glaring(noisiest_row, glare_time) }
 
   match self {
     :glaring(row, left) => self = if left > 1 { :glaring(row, left - 1) } else { :listening(0) }
