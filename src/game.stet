@@ -4,7 +4,7 @@ import ./hall {
   Hall, dates_new_laughs, giggles_end_in_stone, keeps_the_record, records_each_new_giggle,
   recovers_by, sources_were_giggling, spares_the_recovering,
 }
-import ./mood { Mood, Trick, recovery_time }
+import ./mood { Mood, Trick, longest_remaining, recovery_time }
 import ./seating { Direction, Seat, Seating, distance, neighbor, row_of, seat_count }
 import ./usher { Usher }
 
@@ -61,6 +61,13 @@ pub type Game {
   }
   claim every laugh in @hall.laughs {
     @now + soonest_calm(@hall.moods[laugh.seat]) - laugh.began > 20 * beats_per_second
+  }
+
+  // No play keeps one guest going for more than 13.4 seconds, so the giggle has to move on.
+  claim every seat in 0..seat_count {
+    if @hall.moods[seat] is :giggling(giggle) {
+      @now + longest_remaining(giggle) <= @hall.laughs[giggle.laugh].began + 134
+    }
   }
 
   // The hall's rules also hold across a whole move or beat, however often that changes the hall.

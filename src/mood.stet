@@ -57,6 +57,22 @@ pub fn Giggle.after(self, trick: Trick) -> Giggle? {
   }
 }
 
+// The beats that remain of a giggle if each trick is left until the last beat on which it works.
+pub spec fn longest_remaining(giggle: Giggle) -> Int {
+  after_titter = Stage.held.length - 1 + Stage.wheeze.length
+  after_burst = Stage.snort.length - 1 + Stage.wheeze.length
+  after_stage = match giggle.stage {
+    :quiver => Stage.titter.length + after_titter
+    :titter => after_titter
+    :burst => after_burst
+    :held | :snort => Stage.wheeze.length
+    :wheeze => 0
+  }
+
+  after_nudge = if giggle.was_nudged { 0 } else { Stage.burst.length - 1 + after_burst }
+  max(giggle.left, 1) + after_stage + after_nudge
+}
+
 pub fn Mood.giggle(self) -> Giggle? {
   if self is :giggling(giggle) { giggle } else { none }
 }

@@ -31,15 +31,34 @@ test "a stifle is silent if it's in time, and a snort if it's late" {
   expect at_stage(each(:wheeze, :held, :snort)).after(:stifle) is none
 }
 
-test "no tricks keep one guest going for more than 12.5 seconds" (tricks: List<(u8, Trick)>) {
+// Plays each trick at its beat, and returns the mood after `beats` of them.
+fn after_tricks(beats: Int, tricks: [(u8, Trick)]) -> Mood {
   var mood = after(0)
-  for beat in 0..125 {
+  for beat in 0..beats {
     for (when, trick) in tricks {
-      if when % 125 == beat and mood.giggle()?.after(trick) is some(next) { mood = :giggling(next) }
+      if when % beats == beat and mood.giggle()?.after(trick) is some(next) {
+        mood = :giggling(next)
+      }
     }
 
     mood = mood.a_beat_later()
   }
 
-  expect mood is :stony(_)
+  mood
+}
+
+test "no tricks keep one guest going for more than 13.4 seconds" (tricks: List<(u8, Trick)>) {
+  expect after_tricks(134, tricks) is :stony(_)
+}
+
+test "a stifle, a nudge and a stifle, each at the last moment, last for all of that" {
+  tricks: List<(u8, Trick)> = [(37, :stifle), (91, :nudge), (102, :stifle)]
+  expect after_tricks(133, tricks) is :giggling(_) and after_tricks(134, tricks) == :stony(200)
+}
+
+test "holding it in lasts 35 beats and a snort 12, and both end in a wheeze" {
+  (stage, beats) = each((Stage.held, 35), (Stage.snort, 12))
+  var mood = Mood.giggling(at_stage(stage))
+  for _ in 0..beats { mood = mood.a_beat_later() }
+  expect mood == :giggling(at_stage(:wheeze))
 }
