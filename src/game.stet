@@ -101,6 +101,11 @@ pub type Game {
     }
   }
 
+  // Once the game is over, nothing changes its outcome, its score or its record.
+  claim every pub method {
+    if (old self).outcome() is not none { identical(self, old self) }
+  }
+
 spec fn nobody_giggles(audience: Hall) -> Bool {
   every seat in 0..seat_count { audience.moods[seat] is not :giggling(_) }
 }
@@ -123,15 +128,42 @@ pub fn Game.outcome(self) -> Outcome? {
   claim if result is none or result == :survived { @hall.moods[@host] is :giggling(_) }
   claim if result == :died_out { nobody_giggles(@hall) }
   claim (result == :uproar) == (@visits >= max_visits)
+  claim if result is none or result == :survived {
+    (result == :survived) == (@now == total_beats - 1)
+  }
 
   if @visits >= max_visits { return :uproar }
   if @hall.moods[@host] is not :giggling(_) { return :died_out }
   if @now == total_beats - 1 { :survived } else { none }
 }
 
+spec fn can_hop(audience: Hall, from: Seat, to: Seat) -> Bool {
+  match audience.moods[to] {
+    :giggling(_) => true
+    :stony(_) => false
+    :calm => audience.moods[from] is :giggling(giggle) and giggle.stage is :titter | :burst | :snort
+  }
+}
+
 // Moves the player to a neighbor who is already giggling, or who catches it now.
 pub fn Game.hop(edit self, direction: Direction) {
-  claim @now == old @now
+  // A hop takes no time and no breath, earns nothing and doesn't move the usher.
+  claim identical(self, Game { ..old self, hall: @hall, host: @host, news: @news })
+
+  // It reaches the neighbor whenever the rules allow, and changes nobody else.
+  claim @host
+    == if (old self).outcome() is none
+        and neighbor(old @host, direction) is some(next)
+        and can_hop(old @hall, old @host, next) {
+          next
+        } else {
+          old @host
+        }
+
+  claim every seat in 0..seat_count {
+    @hall.moods[seat] == (old @hall).moods[seat]
+      or (seat == @host and (old @hall).moods[seat] is :calm)
+  }
 
   if @outcome() is not none { return }
   target = neighbor(@host, direction) else return
@@ -149,7 +181,27 @@ pub fn Game.hop(edit self, direction: Direction) {
 
 // Nudges or stifles the host. A trick that has no effect costs no breath.
 pub fn Game.play_trick(edit self, trick: Trick) {
-  claim @now == old @now
+  claim @now == old @now and @usher == old @usher and @host == old @host
+  claim every seat in 0..seat_count {
+    seat == @host or @hall.moods[seat] == (old @hall).moods[seat]
+  }
+
+  // A trick that can work does, and is paid for. Only a nudge on a gaffe earns, and that uses it
+  // up.
+  claim if (old self).outcome() is none
+      and old @breath >= breath_per_trick
+      and (old @hall).moods[@host].giggle()?.after(trick) is some(next) {
+    @hall.moods[@host] == :giggling(next)
+      and if trick is :nudge and (old self).is_gaffe_open() {
+        @breath == full_breath and @score > old @score and not @is_gaffe_open()
+      } else {
+        @breath == old @breath - breath_per_trick
+          and @score == old @score
+          and @has_used_gaffe == old @has_used_gaffe
+      }
+  } else {
+    identical(self, Game { ..old self, news: @news })
+  }
 
   if @outcome() is not none { return }
   if @breath < breath_per_trick { return @tell(:out_of_breath) }
@@ -178,6 +230,9 @@ fn Game.points_for_this_beat(self) -> Int {
 // Lets one beat go by. The usher judges the noise that the player has just seen on the screen.
 pub fn Game.tick(edit self) {
   claim @now == old @now + if (old self).outcome() is none and @visits < max_visits { 1 } else { 0 }
+
+  // The player is moved only when their guest stops giggling.
+  claim if @hall.moods[old @host] is :giggling(_) { @host == old @host }
 
   // While he listens, too much noise always brings the usher, and otherwise he backs off.
   claim if (old self).outcome() is none and old @usher is :listening(steps) {
@@ -225,6 +280,12 @@ fn nearest_giggler(audience: Hall, from: Seat) -> Seat? {
     audience.moods[seat] is :giggling(_)
   } else {
     nobody_giggles(audience)
+  }
+
+  claim if result is some(chosen) {
+    every other in 0..seat_count {
+      if audience.moods[other] is :giggling(_) { distance(from, chosen) <= distance(from, other) }
+    }
   }
 
   var nearest: Seat? = none

@@ -161,3 +161,29 @@ test "an early nudge, a late nudge and a stifle earn no bonus" {
   game.play_trick(trick)
   expect game.score == 0
 }
+
+test "breath comes back to four tricks' worth, and no further" {
+  var game = Game { ..Game.new(seating_with()), breath: 70 }
+  game.wait(30)
+  expect game.breath == 80
+}
+
+test "a speech pays twice as much as music or applause, and a silence four times" {
+  // These are the gaffes in the procession, the welcome, the ovation and the memorial.
+  (now, times) = each((100, 1), (220, 2), (660, 1), (940, 4))
+  var game = Game { ..Game.new(seating_with()), now }
+  game.play_trick(:nudge)
+  expect game.score == 200 * times
+
+  // A burst and a quiver make 5 noise, which the memorial only just covers.
+  game.hop(:left)
+  game.wait(1)
+  expect game.score == (200 + 2) * times
+}
+
+test "a gaffe that has paid stays used for as long as it hangs in the air" {
+  var game = Game { ..Game.new(seating_with()), now: 100 }
+  game.play_trick(:nudge)
+  game.wait(each(0..=20))
+  expect not game.is_gaffe_open()
+}
