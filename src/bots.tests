@@ -30,6 +30,11 @@ pub fn make_move(edit game: Game, move: Move) {
 }
 
 pub fn play(bot: Bot, seed: Int) -> Game {
+  watch(bot, seed, _ => {})
+}
+
+// Plays a whole game, and shows it to `look` after each turn.
+pub fn watch(bot: Bot, seed: Int, look: fn(Game)) -> Game {
   var game = Game.new(Seating.new(seed)), rng = random.new(seed)
   while game.outcome() is none {
     move = match bot {
@@ -39,6 +44,7 @@ pub fn play(bot: Bot, seed: Int) -> Game {
     }
 
     take_turn(edit game, move)
+    look(game)
   }
 
   game

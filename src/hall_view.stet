@@ -56,6 +56,10 @@ fn draw_friendships(edit frame: Frame, game: Game, seat: Seat) {
 
 // Returns the guest's features, the sound that they make and the style of both.
 fn expression(feeling: Mood) -> (Str, Str, Style) {
+  // The player picks whom to hop to by these faces.
+  claim (result.0 == "o_o") == (feeling is :calm)
+  claim (result.0 == "-_-" or result.0 == "-_o") == (feeling is :stony(_))
+
   match feeling {
     :calm => ("o_o", "", palette.plain)
     :stony(left) => (if left > thaw_time { "-_-" } else { "-_o" }, "", palette.faint)

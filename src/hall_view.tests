@@ -1,0 +1,89 @@
+import ./bots
+import ./fixtures { seating_with }
+
+// The places and the faces here are written out, so that they can check the drawing code's.
+type Picture { lines: List<List<Char>> }
+
+fn Picture.new(game: Game) -> Picture {
+  Picture { lines: draw(game).text().lines().map(line => line.char_list()) }
+}
+
+fn Picture.text_at(self, x: Int, y: Int, width: Int) -> Text {
+  var text = ""
+  for column in x..x + width { text.push_char(@lines[y].get(column) else ' ') }
+  text
+}
+
+// Reads from `right` columns and `down` lines past the start of a guest's face.
+fn Picture.near(self, seat: Seat, right: Int, down: Int, width: Int) -> Text {
+  @text_at(2 + seat % 10 * 7 + right, 1 + seat / 10 * 3 + down, width)
+}
+
+fn faces_for(feeling: Mood) -> List<Text> {
+  match feeling {
+    :calm => ["o_o"]
+    :stony(left) if left <= 40 => ["-_o"]
+    :stony(_) => ["-_-"]
+    :giggling(giggle) => match giggle.stage {
+      :quiver => ["o~o", "o-o"]
+      :titter => ["^v^", "^u^"]
+      :burst => [">O<", ">o<"]
+      :wheeze => [";o;", ";.;"]
+      :held => [">x<", "OxO"]
+      :snort => ["@O@", "@o@"]
+    }
+  }
+}
+
+test "a stony guest opens one eye for the last four seconds" {
+  expect expression(:stony(each(41, 200))).0 == "-_-"
+  expect expression(:stony(each(1, 40))).0 == "-_o"
+}
+
+test "throughout a game, each seat shows its own guest's mood and name" {
+  set_time_limit(120s)
+  _ = bots.watch(each(:careful, :masher), 0, game => {
+    picture = Picture.new(game)
+    for seat, guest in game.hall.seating.guests {
+      expect faces_for(game.hall.moods[seat]).has(picture.near(seat, 1, 0, 3))
+      expect picture.near(seat, 0, 0, 1) == if guest.is_honker { `{` } else { "(" }
+      expect picture.near(seat, -1, 1, 7).trim()
+        == if seat == game.host { "»{guest.name}«" } else { guest.name }
+    }
+  })
+}
+
+test "a line joins two guests just when they're friends" {
+  game = bots.play(:idle, each(0..10))
+  (picture, guests) = (Picture.new(game), game.hall.seating.guests)
+  for seat, guest in guests {
+    expect (picture.near(seat, 5, 0, 2) == "══")
+      == (seat % 10 < 9 and guests[seat + 1].party == guest.party)
+    expect (picture.near(seat, 2, -1, 1) == "║")
+      == (seat >= 10 and guests[seat - 10].party == guest.party)
+  }
+}
+
+test "a guest's sound is over their head, and a honker honks while it's catching" {
+  (beats, sound, honk) =
+    each((0, "", ""), (8, "hee", "HONK"), (38, "HA!", "HONK"), (50, "hhh", "hhh"))
+  is_honker = each(false, true)
+  var game = Game.new(seating_with(honkers: [if is_honker { 24 } else { 0 }]))
+  for _ in 0..beats { game.tick() }
+  expect Picture.new(game).near(24, 3, -1, 4).trim() == if is_honker { honk } else { sound }
+}
+
+test "the usher walks up the aisle from the door, and glares along the row that he hushes" {
+  var game = Game.new(seating_with(honkers: [24, 34, 35, 36]))
+  game.play_trick(:nudge)
+  for direction in [seating.Direction.down, :right, :right] {
+    game.hop(direction)
+    game.play_trick(:nudge)
+  }
+
+  // The noise is 10 over the cover, so he takes 12 of his 100 steps at each beat.
+  (beats, line, figure) =
+    each((0, 14, "  [u_u]"), (4, 7, "  [ò_ó]"), (8, 0, "  [ò_ó]"), (9, 10, "<<[ò_ó]"))
+  for _ in 0..beats { game.tick() }
+  expect Picture.new(game).text_at(71, line, 7) == figure
+}
