@@ -1,12 +1,12 @@
 // Scripted players, which keep the game's balance in check and make long games for other tests.
 import random
 import ./ceremony { Beat, part_at }
-import ./game { Game }
+import ./game { Game, Outcome }
 import ./mood { Trick }
 import ./seating { Direction, Seating, neighbor }
 
 pub type Move = wait | hop(Direction) | trick(Trick)
-pub type Bot = idle | masher | careful
+pub type Bot = idle | masher | careful | rowdy
 
 const moves: List<Move> = [
   :wait,
@@ -41,6 +41,7 @@ pub fn watch(bot: Bot, seed: Int, look: fn(Game)) -> Game {
       :idle => Move.wait
       :masher => moves[rng.below(moves.size)]
       :careful => careful_move(game)
+      :rowdy => if way_to_calm(game) is some(way) { Move.hop(way) } else { Move.wait }
     }
 
     take_turn(edit game, move)
@@ -48,6 +49,18 @@ pub fn watch(bot: Bot, seed: Int, look: fn(Game)) -> Game {
   }
 
   game
+}
+
+// Searches for its game, so that a change of balance needn't change the tests that use it.
+pub fn game_ending_in(outcome: Outcome) -> Game {
+  for seed in 0..20 {
+    for bot in Bot.all {
+      game = play(bot, seed)
+      if game.outcome() == outcome { return game }
+    }
+  }
+
+  panic("no bot's game ends that way")
 }
 
 fn take_turn(edit game: Game, move: Move) {

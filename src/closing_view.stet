@@ -13,6 +13,11 @@ pub table headline(outcome: Outcome) -> Str {
   :uproar   => "UPROAR!"
 }
 
+// The player is told that the giggle died out only when it did.
+claim every outcome: Outcome {
+  (headline(outcome) == "THE GIGGLE HAS DIED OUT") == (outcome is :died_out)
+}
+
 // For scale, the careful player in bots.tests wins with about 14,000.
 table rank(score: Size) -> Str {
   0..=9_999       => "a Faint Smirk"

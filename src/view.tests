@@ -1,7 +1,8 @@
 // A Session runs the view with no terminal.
 import ./bots
+import ./ceremony { part_at }
 import ./fixtures { seating_with }
-import ./game { Game }
+import ./game { Game, Outcome }
 
 const right = "\x1b[C"
 
@@ -101,6 +102,43 @@ test "the end is announced in the hall, and then the family tree appears" {
   expect player.sees("G24 started it all") and player.sees("Generation 1, with 1 descendant ")
   player.press(right)
   expect player.sees("G25 caught it from G24, 0:01 in, during The Procession.")
+}
+
+test "each ending is announced as itself, in the hall and on the closing screen" {
+  (outcome, headline) = each(
+    (Outcome.survived, "THE GIGGLE LIVES!"),
+    (Outcome.died_out, "THE GIGGLE HAS DIED OUT"),
+    (Outcome.uproar, "UPROAR!"),
+  )
+  var player = Player.new()
+  player.app.game = bots.game_ending_in(outcome)
+  player.look()
+  expect player.screen.lines()[22].trim() == headline
+
+  title = part_at(player.app.game.now).title
+  epitaph = match outcome {
+    :survived => "It reaches the sandwiches"
+    :died_out => "It was last heard during {title}. Dignity prevails."
+    :uproar => "The usher cleared the hall during {title}."
+  }
+
+  player.wait(25)
+  expect player.screen.lines()[0].trim() == headline and player.sees(epitaph)
+}
+
+test "the family tree says when a friend caught it, and during which part" {
+  var player = Player.new()
+  player.app.game = Game.new(seating_with(friends: [27, 28]))
+  for _ in 0..3 {
+    player.wait(30)
+    player.press(right)
+  }
+
+  player.wait(140)
+  player.press("lll")
+  expect player.sees("G27 caught it from G26, 0:09 in, during The Procession.")
+  player.press("l")
+  expect player.sees("G28 caught it from G27, 0:12 in, during The President's Welcome.")
 }
 
 test "after a win, r replays the same hall and n starts another" {

@@ -1,0 +1,51 @@
+import ./bots
+
+fn screen(game: Game, family: Family, selected: Size) -> Text {
+  var frame = Frame.new((80, 24))
+  draw(edit frame, game, family, selected)
+  frame.text()
+}
+
+test rank {
+  9_999  => "a Faint Smirk"
+  10_000 => "a Persistent Titter"
+  12_999 => "a Persistent Titter"
+  13_000 => "a Proper Fit of the Giggles"
+  15_999 => "a Proper Fit of the Giggles"
+  16_000 => "the Stuff of Legend"
+}
+
+// A laugh and its ancestors, from the record alone.
+fn ancestry(hall: Hall, index: Size) -> List<Size> {
+  var line: List<Size> = [index]
+  while hall.laughs[line[0]].source is some(source) { line.insert(0, source) }
+  line
+}
+
+test "each laugh of a whole game is captioned with its own source, generation and descendants" {
+  game = bots.game_ending_in(:survived)
+  (laughs, guests) = (game.hall.laughs, game.hall.seating.guests)
+  family = Family.new(laughs)
+  lines = List.filled_by(laughs.size, index => ancestry(game.hall, index))
+  for index, laugh in laughs {
+    text = screen(game, family, index)
+    descendants = lines.count(line => line.has(index)) - 1
+    expect text.contains("Generation {lines[index].size}, with {descendants} descendant")
+
+    source = laughs[laugh.source else continue]
+    expect text.contains("{guests[laugh.seat].name} caught it from {guests[source.seat].name}, ")
+    expect text.contains(", {clock(laugh.began)} in, during {part_at(laugh.began).title}.")
+  }
+}
+
+test "the totals count a guest once, however often they laughed" {
+  game = bots.game_ending_in(:survived)
+  laughs = game.hall.laughs
+  guests = laughs.group_by(laugh => laugh.seat).size
+  depths = List.filled_by(laughs.size, index => ancestry(game.hall, index).size)
+  generations = depths.max() else panic("there's always a first laugh")
+  expect guests < laughs.size
+  expect screen(game, Family.new(laughs), 0).lines()[2].trim()
+    == "Score {game.score.with_commas()}  ·  {laughs.size} laughs  ·  {guests} guests  ·  "
+      + "{generations} generations"
+}
