@@ -16,10 +16,31 @@ pub data Member {
 // The members are in the same order as the laughs.
 pub type Family { pub readonly members: List<Member> }
 
+// Each member is one of its parent's children, in the next generation.
+spec fn hangs_from_parents(members: [Member]) -> Bool {
+  every at, member in members {
+    if member.parent is some(parent) {
+      parent < at
+        and members[parent].children.has(at)
+        and member.generation == members[parent].generation + 1
+    }
+  }
+}
+
 // `laughs` is a hall's record, in which each source comes before the laughs that it caused.
 pub fn Family.new(laughs: [Laugh]) -> Family {
+  // Every laugh is in the tree once, as a child of the laugh that caused it.
+  claim result.members.size == laughs.size
+  claim every at, laugh in laughs { result.members[at].parent == laugh.source }
+  claim hangs_from_parents(result.members)
+  claim every at, member in result.members {
+    every child in member.children { child < laughs.size and laughs[child].source == at }
+  }
+
   var members = List<Member>()
   for index, laugh in laughs {
+    invariant members.size == index and hangs_from_parents(members)
+
     if laugh.source is some(parent) {
       members[parent].children.push(index)
       members.push(Member { parent, generation: members[parent].generation + 1 })
@@ -29,6 +50,8 @@ pub fn Family.new(laughs: [Laugh]) -> Family {
   }
 
   for index in reverse 0..members.size {
+    invariant hangs_from_parents(members)
+
     children = members[index].children.sorted_by(child => -members[child].generations_below)
     members[index].descendants = children.sum(child => members[child].descendants + 1)
     if children.first() is some(heir) {
@@ -48,6 +71,12 @@ pub fn Family.new(laughs: [Laugh]) -> Family {
 // first child then lands in the same lane, which is what keeps branches from crossing.
 // `free_lanes` has, for each generation, the lane below all that are taken.
 fn Family.place(edit self, index: Size, parent_lane: Size, edit free_lanes: List<Size>) {
+  // Only lanes change.
+  claim @members.size == (old @members).size
+  claim every at, placed in @members {
+    placed == Member { ..(old @members)[at], lane: placed.lane }
+  }
+
   member = @members[index]
   var lane = parent_lane
   for generation in member.generation..=member.generation + member.generations_below {

@@ -1,5 +1,7 @@
+import random
 import ./bots
 import ./fixtures { seating_with }
+import ./seating { Direction, neighbor, seat_count }
 
 fn picture(hall: Hall, zoom: Zoom) -> List<Text> {
   family = Family.new(hall.laughs)
@@ -47,12 +49,7 @@ fn ancestry_as_recorded(hall: Hall, index: Size) -> Text {
   "{name} < {ancestry_as_recorded(hall, source)}"
 }
 
-test "the picture shows every laugh once, with the ancestors that were recorded" (
-  bot: bots.Bot,
-  seed: Int,
-) {
-  set_time_limit(120s)
-  hall = bots.play(bot, seed).hall
+fn expect_a_true_picture(hall: Hall) {
   grid = picture(hall, :names).map(line => line.char_list())
   var drawn = List<Text>()
   for y, line in grid {
@@ -63,6 +60,58 @@ test "the picture shows every laugh once, with the ancestors that were recorded"
 
   recorded = List.filled_by(hall.laughs.size, index => ancestry_as_recorded(hall, index))
   expect drawn.sorted() == recorded.sorted()
+  expect picture(hall, :map) == grid.map(line => as_on_the_map(line))
+}
+
+// The map keeps each generation's fork, and has a dot for a name that has none.
+fn as_on_the_map(line: [Char]) -> Text {
+  var text = ""
+  for cell in line.chunks(8) {
+    if cell.get(6) is some(fork) and fork is '┬' | '├' | '│' | '└' {
+      text.push_char(fork)
+    } else {
+      text.add(if cell[0] == ' ' { " " } else { "•" })
+    }
+  }
+
+  text
+}
+
+test "the picture shows every laugh once, with the ancestors that were recorded" (
+  bot: bots.Bot,
+  seed: Int,
+) {
+  set_time_limit(120s)
+  expect_a_true_picture(bots.play(bot, seed).hall)
+}
+
+// A bot's tree is long and thin. With no usher, any giggler can pass it on, which makes a thicket.
+test "the picture is true of a crowded tree too" (seed: Int) {
+  set_time_limit(120s)
+  var hall = Hall.new(seating_with(), 24), rng = random.new(seed)
+  for beat in 1..200 {
+    hall.tick(beat)
+    for _ in 0..8 {
+      from = rng.below(seat_count)
+      to = neighbor(from, Direction.all[rng.below(4)]) else continue
+      _ = hall.pass(from, to, beat)
+    }
+  }
+
+  expect_a_true_picture(hall)
+}
+
+test "a name has the color of the part in which it began, and the selected line is bold" {
+  // The procession's music gives way to a speech at beat 120.
+  var hall = Hall.new(seating_with(), 24)
+  expect hall.play_trick(24, :nudge) and hall.pass(24, 23, 119) and hall.pass(24, 25, 120)
+  runs = draw(hall, Family.new(hall.laughs), 2, :names, (16, 2)).runs().flat_map(row => row)
+  (name, style) = each(
+    ("G24", Style { color: :cyan, bold: true }),
+    ("G23", Style { color: :cyan }),
+    ("G25", Style { color: :yellow, bold: true, reverse: true }),
+  )
+  expect runs.filter(run => run.text.contains(name)).map(run => run.style) == [style]
 }
 
 test "the selected laugh is always in view" {
