@@ -54,8 +54,9 @@ test "the top of the screen shows the noise, and the parts that are coming" {
 test "arrows and letters both hop" {
   var player = Player.new()
   player.wait(8)
-  (key, seat) = each((right, 25), ("l", 25), ("h", 23), ("k", 14), ("j", 34))
-  player.press(key)
+  (arrow, letter, seat) =
+    each((right, "l", 25), ("\x1b[D", "h", 23), ("\x1b[A", "k", 14), ("\x1b[B", "j", 34))
+  player.press(each(arrow, letter))
   expect player.sees("»G{seat}«") and player.sees("G{seat} has caught it.")
 }
 

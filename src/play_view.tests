@@ -1,0 +1,65 @@
+import ./bots
+import ./fixtures { seating_with }
+
+fn screen(game: Game) -> List<Text> {
+  var frame = Frame.new((80, 24))
+  draw(edit frame, game)
+  frame.text().lines().map(line => Text(line))
+}
+
+test "throughout a game, the meter shows the noise and the cover that the usher judges by" {
+  set_time_limit(120s)
+  _ = bots.watch(each(:careful, :rowdy), 0, game => {
+    (noise, cover) = (game.hall.noise(), part_at(game.now).cover)
+    meter = screen(game)[3]
+    expect meter.contains(" {noise}/{cover} ") and meter.contains("visits {game.visits}/3")
+    expect meter.contains("!") == (noise > cover)
+    expect meter.count("░") == max(cover - noise, 0) and meter.count("█") == min(noise, cover)
+  })
+}
+
+test "throughout a game, the strip shows where each part and gaffe will come" {
+  set_time_limit(120s)
+  _ = bots.watch(:careful, 0, game => {
+    strip = screen(game)[2].trim_prefix(" Ahead ").pad_end(72)
+    for column in 1..72 {
+      beat = Beat.of(game.now + 3 * column) else break
+      part = part_at(beat)
+      expect (strip[column] == '*') == is_funny(beat)
+      expect (strip[column] == '|') == (part.title != part_at(beat - 3).title)
+      if strip[column] == '|' {
+        expect strip[column..].starts_with(
+          "|{part.kind.name} {part.cover}".first_bytes(72 - column)
+        )
+      }
+    }
+  })
+}
+
+test "the player is told why a key did nothing, or why they've moved" {
+  game = Game.new(seating_with())
+  expect report(game, :bounced_off(3)) == "G3 is stony, and can't catch it yet."
+  expect report(game, :too_faint(3)) == "G3's giggle is too faint to catch."
+  expect report(game, :no_effect(:nudge, 3)) == "G3 can't be nudged any further."
+  expect report(game, :no_effect(:stifle, 3)) == "G3 has nothing left to stifle."
+  expect report(game, :out_of_breath) == "You're out of breath."
+  expect report(game, :carried_on(3)) == "You live on in G3."
+}
+
+test "news stays for two and a half seconds" {
+  var game = Game.new(seating_with())
+  game.hop(:left)
+  for _ in 0..24 { game.tick() }
+  expect screen(game)[22].contains("too faint")
+  game.tick()
+  expect screen(game)[22].is_blank()
+}
+
+test "a breath shows only once there's enough of it for a trick" {
+  var game = Game.new(seating_with())
+  game.play_trick(:stifle)
+  for _ in 0..19 { game.tick() }
+  expect screen(game)[21].contains("●●●○")
+  game.tick()
+  expect screen(game)[21].contains("●●●●")
+}
