@@ -11,6 +11,7 @@ import ./palette { put_right }
 const gauge_column = 7
 const beats_per_column = 3
 const meter_width = 45
+const time_bar_width = 10
 const news_time = 25  // beats
 
 fn style_of(kind: Kind) -> Style { Style { color: palette.color_of(kind), reverse: true } }
@@ -86,8 +87,8 @@ fn draw_noise(edit frame: Frame, row: Int, game: Game) {
 
 fn draw_host(edit frame: Frame, row: Int, game: Game) {
   giggle = game.hall.moods[game.host].giggle() else return
-  time_left = "■".repeat(giggle.left.ceil_div(3))
-  frame.put(1, row, "·".repeat(10), palette.faint)
+  time_left = "■".repeat(min(giggle.left.ceil_div(3), time_bar_width))
+  frame.put(1, row, "·".repeat(time_bar_width), palette.faint)
   frame.put(1, row, time_left, palette.merry)
   frame.put(
     12,

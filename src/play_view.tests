@@ -63,3 +63,11 @@ test "a breath shows only once there's enough of it for a trick" {
   game.tick()
   expect screen(game)[21].contains("●●●●")
 }
+
+test "the bar of the host's time runs down, and never runs into their name" {
+  var game = Game.new(seating_with())
+  game.play_trick(:stifle)
+  expect screen(game)[21].starts_with(" ■■■■■■■■■■ G24 is holding")
+  for _ in 0..34 { game.tick() }
+  expect screen(game)[21].starts_with(" ■········· G24 is holding")
+}
