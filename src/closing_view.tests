@@ -49,3 +49,13 @@ test "the totals count a guest once, however often they laughed" {
     == "Score {game.score.with_commas()}  ·  {laughs.size} laughs  ·  {guests} guests  ·  "
       + "{generations} generations"
 }
+
+test "the map and the close-up both follow the selected laugh" {
+  game = bots.game_ending_in(:survived)
+  (family, last) = (Family.new(game.hall.laughs), game.hall.laughs.size - 1)
+  (zoom, top) = each((tree_view.Zoom.map, 5), (tree_view.Zoom.names, 13))
+  shown = screen(game, family, last).lines()
+  for row, line in tree_view.draw(game.hall, family, last, zoom, (78, 7)).text().lines() {
+    expect shown[top + row].trim_end() == " {line}".trim_end()
+  }
+}

@@ -2,7 +2,7 @@
 import ./ceremony { Beat, beats_per_second, is_funny, part_at, total_beats }
 import ./hall {
   Hall, dates_new_laughs, giggles_end_in_stone, keeps_the_record, records_each_new_giggle,
-  recovers_by, sources_were_giggling, spares_the_recovering,
+  recovers_by, sources_were_giggling, spares_the_recovering, spreads_by_bursts,
 }
 import ./mood { Mood, Trick, longest_remaining, recovery_time }
 import ./seating { Direction, Seat, Seating, distance, neighbor, row_of, seat_count }
@@ -59,6 +59,8 @@ pub type Game {
       }
     }
   }
+
+  // That's because nobody can be calm again any sooner.
   claim every laugh in @hall.laughs {
     @now + soonest_calm(@hall.moods[laugh.seat]) - laugh.began > 20 * beats_per_second
   }
@@ -186,8 +188,7 @@ pub fn Game.play_trick(edit self, trick: Trick) {
     seat == @host or @hall.moods[seat] == (old @hall).moods[seat]
   }
 
-  // A trick that can work does, and is paid for. Only a nudge on a gaffe earns, and that uses it
-  // up.
+  // A trick that can work does, and is paid for. Only a nudge on a gaffe earns, and just once.
   claim if (old self).outcome() is none
       and old @breath >= breath_per_trick
       and (old @hall).moods[@host].giggle()?.after(trick) is some(next) {
@@ -222,6 +223,13 @@ pub fn Game.is_gaffe_open(self) -> Bool { is_funny(@now) and not @has_used_gaffe
 
 // Giggling earns points only if it's shared, and only if it isn't overheard.
 fn Game.points_for_this_beat(self) -> Int {
+  claim result
+    == if @hall.giggler_count() < 2 or @hall.noise() > part_at(@now).cover {
+      0
+    } else {
+      @hall.moods.count(feeling => feeling is :giggling(_)) * part_at(@now).kind.daring
+    }
+
   gigglers = @hall.giggler_count()
   part = part_at(@now)
   if gigglers >= 2 and @hall.noise() <= part.cover { gigglers * part.kind.daring } else { 0 }
@@ -231,7 +239,28 @@ fn Game.points_for_this_beat(self) -> Int {
 pub fn Game.tick(edit self) {
   claim @now == old @now + if (old self).outcome() is none and @visits < max_visits { 1 } else { 0 }
 
-  // The player is moved only when their guest stops giggling.
+  // A beat brings back one unit of breath, and pays only for giggling that's shared and unheard.
+  claim if @now > old @now { @breath == min(old @breath + 1, full_breath) }
+  claim if (old self).outcome() is none { @score == old @score + (old self).points_for_this_beat() }
+
+  // A gaffe that has paid stays used until it's over.
+  claim if @now > old @now { @has_used_gaffe == (old @has_used_gaffe and is_funny(@now)) }
+
+  // Time alone spreads the giggle just as the hall says, around any row that's hushed.
+  claim if @now > old @now {
+    spreads_by_bursts(
+      old @hall,
+      @hall,
+      if @visits > old @visits { (old @hall).noisiest_row() } else { none },
+    )
+  }
+
+  // The player ends up in the giggler who is nearest, which is their own guest while that one
+  // lasts.
+  claim every seat in 0..seat_count {
+    if @hall.moods[seat] is :giggling(_) { distance(old @host, @host) <= distance(old @host, seat) }
+  }
+
   claim if @hall.moods[old @host] is :giggling(_) { @host == old @host }
 
   // While he listens, too much noise always brings the usher, and otherwise he backs off.
@@ -243,8 +272,12 @@ pub fn Game.tick(edit self) {
     }
   }
 
-  // Each visit but the last turns the noisiest row to stone. A recovery that has begun just runs
-  // on.
+  // His glare runs out, and then he listens again.
+  claim if (old self).outcome() is none and old @usher is :glaring(_, before) {
+    if @usher is :glaring(_, left) { 1 <= left and left == before - 1 } else { before <= 1 }
+  }
+
+  // Each visit but the last turns the noisiest row to stone, apart from those who already are.
   claim if old @visits < @visits < max_visits {
     every seat in 0..seat_count {
       if row_of(seat) == (old @hall).noisiest_row() and (old @hall).moods[seat] is not :stony(_) {

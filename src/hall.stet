@@ -212,6 +212,19 @@ spec fn sets_off(audience: Hall, from: Seat, to: Seat, hushed_row: Int?) -> Bool
     and hushed_row != row_of(to)
 }
 
+// Each new laugh was set off by its recorded source, and nobody who is set off escapes.
+pub spec fn spreads_by_bursts(was: Hall, now: Hall, hushed_row: Int?) -> Bool {
+  (every index in was.laughs.size..now.laughs.size {
+    now.laughs[index].source is some(source)
+      and sets_off(was, now.laughs[source].seat, now.laughs[index].seat, hushed_row)
+  })
+    and every from in 0..seat_count {
+      every to in 0..seat_count {
+        if sets_off(was, from, to, hushed_row) { now.moods[to] is :giggling(_) }
+      }
+    }
+}
+
 // What a beat may do to one guest. A glare doesn't lengthen a recovery that has begun.
 spec fn is_a_beat_on(was: Mood, now: Mood, is_hushed: Bool) -> Bool {
   match was {
@@ -225,19 +238,7 @@ spec fn is_a_beat_on(was: Mood, now: Mood, is_hushed: Bool) -> Bool {
 // comes first, and turns all of `hushed_row` stony, whether they were giggling or not.
 pub fn Hall.tick(edit self, now: Beat, hushed_row: Int? = none) {
   claim dates_new_laughs(old self, self, now)
-
-  // Each new laugh was set off by its recorded source, and nobody who is set off escapes.
-  claim every index in (old @laughs).size..@laughs.size {
-    @laughs[index].source is some(cause)
-      and sets_off(old self, @laughs[cause].seat, @laughs[index].seat, hushed_row)
-  }
-
-  claim every from in 0..seat_count {
-    every to in 0..seat_count {
-      if sets_off(old self, from, to, hushed_row) { @moods[to] is :giggling(_) }
-    }
-  }
-
+  claim spreads_by_bursts(old self, self, hushed_row)
   claim every seat in 0..seat_count {
     is_a_beat_on((old @moods)[seat], @moods[seat], hushed_row == row_of(seat))
   }
