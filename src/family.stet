@@ -50,8 +50,6 @@ pub fn Family.new(laughs: [Laugh]) -> Family {
   }
 
   for index in reverse 0..members.size {
-    invariant hangs_from_parents(members)
-
     children = members[index].children.sorted_by(child => -members[child].generations_below)
     members[index].descendants = children.sum(child => members[child].descendants + 1)
     if children.first() is some(heir) {

@@ -245,6 +245,7 @@ pub fn Hall.tick(edit self, now: Beat, hushed_row: Int? = none) {
 
   before = @moods
   for seat in 0..seat_count {
+    // Each seat is judged by the moods before the beat, so the order of the seats doesn't matter.
     invariant every done in 0..seat {
       is_a_beat_on(before[done], @moods[done], hushed_row == row_of(done))
     }
