@@ -4,6 +4,8 @@
 - What becomes of the player when their guest turns stony while others are still giggling? For now
   they carry on in the nearest giggler, even one who isn't a neighbor. That starts no new giggle.
 - Does the usher's coming end the game? For now it does only on his third arrival.
+- Should his glare hold a guest whose recovery is just ending? For now it doesn't, so one guest can be
+  calm in a row that he has just hushed.
 
 ## Rules that must always hold
 1. Every new giggle has exactly one recorded source, a neighbor who was already giggling. Only the
@@ -20,10 +22,11 @@
 - A party has at most four guests, and only those of them who sit next to each other are friends.
 - If several friends burst at once, the source is the first of left, right, in front and behind.
 - A quiver or a wheeze makes 1 noise, a titter 2, a burst 4 and a snort 6. A snort doesn't set off friends.
-- Each laugh can be nudged once. A wheeze can't be stifled.
+- Each laugh can be nudged once. A wheeze can't be stifled. No giggle lasts over 13.4 seconds.
 - The player has four breaths, and gets one back every two seconds. A trick that does nothing is free.
 - Each gaffe pays its bonus once, in the two seconds after it has been said.
 - The usher walks faster the further the noise is over the cover, and backs off when it's at or under it.
-- His glare turns the row's calm guests stony too, and doesn't lengthen a recovery that has begun. If
-  rows tie, he picks the one nearest the front. He hears nothing for the two seconds that he glares.
+- His glare turns the row's calm guests stony too, for the full twenty seconds, and doesn't lengthen a
+  recovery that has begun. If rows tie, he picks the one nearest the front. He hears nothing for the two
+  seconds that he glares.
 - Nothing is saved between games.
