@@ -55,6 +55,24 @@ test "news stays for two and a half seconds" {
   expect screen(game)[22].is_blank()
 }
 
+test "a giggle that has become a titter is no longer called too faint" {
+  var game = Game.new(seating_with())
+  game.hop(:left)
+  for _ in 0..7 { game.tick() }
+  expect screen(game)[22].contains("too faint")
+  game.tick()
+  expect screen(game)[21].contains("Hop to pass it on!") and screen(game)[22].is_blank()
+}
+
+test "a guest who refused a nudge in their burst isn't said to refuse one in their wheeze" {
+  var game = Game.new(seating_with())
+  for _ in 0..49 { game.tick() }
+  game.play_trick(:nudge)
+  expect screen(game)[22].contains("can't be nudged")
+  game.tick()
+  expect screen(game)[21].contains("A nudge may revive them.") and screen(game)[22].is_blank()
+}
+
 test "a breath shows only once there's enough of it for a trick" {
   var game = Game.new(seating_with())
   game.play_trick(:stifle)
