@@ -1,5 +1,7 @@
-import ./bots
+import ./bots { Bot, Move }
 import ./fixtures { seating_with }
+import ./mood { Trick }
+import ./seating { Seat }
 
 fn screen(game: Game) -> List<Text> {
   var frame = Frame.new((80, 24))
@@ -71,6 +73,48 @@ test "a guest who refused a nudge in their burst isn't said to refuse one in the
   expect screen(game)[22].contains("can't be nudged")
   game.tick()
   expect screen(game)[21].contains("A nudge may revive them.") and screen(game)[22].is_blank()
+}
+
+fn would_work(game: Game, seat: Seat, trick: Trick) -> Bool {
+  game.hall.moods[seat].giggle()?.after(trick) is not none
+}
+
+// Reads the line of news as a player would, and compares what it says with the hall.
+fn expect_true_news(game: Game) {
+  lines = screen(game)
+  news = lines[22].trim()
+  if news == "You're out of breath." { expect lines[21].contains("○○○○") }
+  for seat, guest in game.hall.seating.guests {
+    if news == "You live on in {guest.name}." { expect seat == game.host }
+
+    words = news.strip_prefix(guest.name) else continue
+    feeling = game.hall.moods[seat]
+    if words.contains("is stony") { expect feeling is :stony(_) }
+    if words.contains("too faint") { expect feeling.giggle()?.stage.is_catching == false }
+    if words.contains("can't be nudged") { expect not would_work(game, seat, :nudge) }
+    if words.contains("nothing left to stifle") { expect not would_work(game, seat, :stifle) }
+  }
+}
+
+type Delay = Int where 0 <= it < news_time
+
+test "whenever a key is pressed, its news appears at once, and is true for as long as it stays" (
+  bot: Bot,
+  seed: Int,
+  move: Move,
+  delay: Delay,
+) {
+  set_time_limit(120s)
+  _ = bots.watch(bot, seed, game => {
+    var later = copy game
+    bots.make_move(edit later, move)
+    if later.news is some((news, _)) and later.news != game.news {
+      expect screen(later)[22].trim() == report(later, news)
+    }
+
+    for _ in 0..delay { later.tick() }
+    expect_true_news(later)
+  })
 }
 
 test "a breath shows only once there's enough of it for a trick" {
