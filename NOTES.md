@@ -24,6 +24,7 @@
 - A quiver or a wheeze makes 1 noise, a titter 2, a burst 4 and a snort 6. A snort doesn't set off friends.
 - Each laugh can be nudged once. A wheeze can't be stifled. No giggle lasts over 13.4 seconds.
 - The player has four breaths, and gets one back every two seconds. A trick that does nothing is free.
+- A line of news stays for 2.5 seconds, or until it's no longer true.
 - Each gaffe pays its bonus once, in the two seconds after it has been said.
 - The usher walks faster the further the noise is over the cover, and backs off when it's at or under it.
 - His glare turns the row's calm guests stony too, for the full twenty seconds, and doesn't lengthen a

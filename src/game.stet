@@ -308,6 +308,18 @@ pub fn Game.tick(edit self) {
 
 fn Game.tell(edit self, news: News) { @news = (news, @now) }
 
+// Some news tells of an event, and stays true. The rest says how things stand, which can change.
+pub fn Game.is_still_true(self, news: News) -> Bool {
+  match news {
+    :caught(_) | :hushed(_) | :well_timed(_) => true
+    :bounced_off(seat) => @hall.moods[seat] is :stony(_)
+    :too_faint(seat) => @hall.moods[seat] is :giggling(giggle) and not giggle.stage.is_catching
+    :carried_on(seat) => seat == @host
+    :out_of_breath => @breath < breath_per_trick
+    :no_effect(trick, seat) => @hall.moods[seat].giggle()?.after(trick) is none
+  }
+}
+
 fn nearest_giggler(audience: Hall, from: Seat) -> Seat? {
   claim if result is some(seat) {
     audience.moods[seat] is :giggling(_)

@@ -38,7 +38,7 @@ pub fn draw(edit frame: Frame, game: Game) {
   frame.put_frame(0, 4, hall_view.draw(game))
   draw_host(edit frame, 21, game)
   draw_breath(edit frame, 21, game.breath)
-  if game.news is some((news, told)) and game.now - told < news_time {
+  if game.news is some((news, told)) and game.now - told < news_time and game.is_still_true(news) {
     frame.put(1, 22, report(game, news), palette.strong)
   }
 

@@ -50,9 +50,10 @@ test "the player is told why a key did nothing, or why they've moved" {
 
 test "news stays for two and a half seconds" {
   var game = Game.new(seating_with())
+  game.play_trick(:nudge)
   game.hop(:left)
   for _ in 0..24 { game.tick() }
-  expect screen(game)[22].contains("too faint")
+  expect screen(game)[22].contains("G23 has caught it.")
   game.tick()
   expect screen(game)[22].is_blank()
 }
