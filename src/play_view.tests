@@ -118,6 +118,26 @@ test "whenever a key is pressed, its news appears at once, and is true for as lo
   })
 }
 
+test "a guest who has had their nudge isn't offered another" {
+  var game = Game.new(seating_with())
+  game.play_trick(:nudge)
+  for _ in 0..12 { game.tick() }
+  expect screen(game)[21].contains("G24 is running out, and has had their nudge.")
+}
+
+test "a gaffe doesn't call for a nudge from a guest who is already bursting" {
+  var game = Game.new(seating_with())
+  for beat in 0..100 {
+    if beat is 30 | 60 { game.hop(:right) }
+    game.tick()
+  }
+
+  expect screen(game)[21].contains("G26 is laughing out loud")
+  expect screen(game)[1].contains("squeaks.  ** A gaffe! **")
+  game.hop(:right)
+  expect screen(game)[1].contains("squeaks.  ** Nudge now! **")
+}
+
 test "a breath shows only once there's enough of it for a trick" {
   var game = Game.new(seating_with())
   game.play_trick(:stifle)
