@@ -138,6 +138,24 @@ test "a gaffe doesn't call for a nudge from a guest who is already bursting" {
   expect screen(game)[1].contains("squeaks.  ** Nudge now! **")
 }
 
+test "the screen calls for a nudge just when pressing Space would do what it says" (
+  bot: Bot,
+  seed: Int,
+) {
+  set_time_limit(120s)
+  _ = bots.watch(bot, seed, game => {
+    lines = screen(game)
+    var nudged = copy game
+    nudged.play_trick(:nudge)
+    expect lines[1].contains("Nudge now!") == (nudged.score > game.score)
+
+    // Breath is left out here, since it can come back before the wheeze is over.
+    is_wheezing = game.hall.moods[game.host].giggle()?.stage == :wheeze
+    expect lines[21].contains("A nudge may revive")
+      == (is_wheezing and would_work(game, game.host, :nudge))
+  })
+}
+
 test "a breath shows only once there's enough of it for a trick" {
   var game = Game.new(seating_with())
   game.play_trick(:stifle)
