@@ -22,10 +22,11 @@
 - A party has at most four guests, and only those of them who sit next to each other are friends.
 - If several friends burst at once, the source is the first of left, right, in front and behind.
 - A quiver or a wheeze makes 1 noise, a titter 2, a burst 4 and a snort 6. A snort doesn't set off friends.
-- Each laugh can be nudged once. A wheeze can't be stifled. No giggle lasts over 13.4 seconds.
+- A wheeze can't be stifled. No giggle lasts over 13.4 seconds.
 - The player has four breaths, and gets one back every two seconds. A trick that does nothing is free.
 - A line of news stays for 2.5 seconds, or until it's no longer true.
-- Each gaffe pays its bonus once, in the two seconds after it has been said.
+- Each gaffe pays its bonus once, in the two seconds after it has been said. The screen says "Nudge
+  now!" if a nudge would earn it, and "A gaffe!" if the player first needs breath or another guest.
 - The usher walks faster the further the noise is over the cover, and backs off when it's at or under it.
 - His glare turns the row's calm guests stony too, for the full twenty seconds, and doesn't lengthen a
   recovery that has begun. If rows tie, he picks the one nearest the front. He hears nothing for the two

@@ -218,7 +218,13 @@ pub fn Game.play_trick(edit self, trick: Trick) {
   }
 }
 
-// True while a nudge would be rewarded, which it is once for each gaffe.
+pub fn Game.can_nudge(self) -> Bool {
+  @outcome() is none
+    and @breath >= breath_per_trick
+    and @hall.moods[@host].giggle()?.after(:nudge) is not none
+}
+
+// True while a nudge that works would be rewarded, which it is once for each gaffe.
 pub fn Game.is_gaffe_open(self) -> Bool { is_funny(@now) and not @has_used_gaffe }
 
 // Giggling earns points only if it's shared, and only if it isn't overheard.

@@ -16,13 +16,14 @@ const news_time = 25  // beats
 
 fn style_of(kind: Kind) -> Style { Style { color: palette.color_of(kind), reverse: true } }
 
-table advice(stage: Stage) -> Str {
-  :quiver => "is quivering. It isn't catching yet."
-  :titter => "is tittering. Hop to pass it on!"
-  :burst  => "is laughing out loud. Friends catch it!"
-  :wheeze => "is running out. A nudge may revive them."
-  :held   => "is holding it in, without a sound."
-  :snort  => "was stifled too late, and snorts!"
+table advice(stage: Stage, was_nudged: Bool) -> Str {
+  :quiver | _     => "is quivering. It isn't catching yet."
+  :titter | _     => "is tittering. Hop to pass it on!"
+  :burst  | _     => "is laughing out loud. Friends catch it!"
+  :wheeze | false => "is running out. A nudge may revive them."
+  :wheeze | true  => "is running out, and has had their nudge."
+  :held   | _     => "is holding it in, without a sound."
+  :snort  | _     => "was stifled too late, and snorts!"
 }
 
 pub fn draw(edit frame: Frame, game: Game) {
@@ -32,7 +33,13 @@ pub fn draw(edit frame: Frame, game: Game) {
     "Score {game.score.with_commas()}  ×{part.kind.daring}    {clock(total_beats - game.now)} to go"
   put_right(edit frame, 0, progress, palette.strong)
   frame.put(2, 1, words_at(game.now), Style { italic: true })
-  if game.is_gaffe_open() { frame.append("  ** Nudge now! **", palette.loud) }
+  if game.is_gaffe_open() {
+    frame.append(
+      if game.can_nudge() { "  ** Nudge now! **" } else { "  ** A gaffe! **" },
+      palette.loud,
+    )
+  }
+
   draw_what_is_ahead(edit frame, 2, game.now)
   draw_noise(edit frame, 3, game)
   frame.put_frame(0, 4, hall_view.draw(game))
@@ -93,7 +100,7 @@ fn draw_host(edit frame: Frame, row: Int, game: Game) {
   frame.put(
     12,
     row,
-    "{game.hall.seating.guests[game.host].name} {advice(giggle.stage)}",
+    "{game.hall.seating.guests[game.host].name} {advice(giggle.stage, giggle.was_nudged)}",
     palette.plain,
   )
 }
