@@ -127,6 +127,16 @@ test "each ending is announced as itself, in the hall and on the closing screen"
   expect player.screen.lines()[0].trim() == headline and player.sees(epitaph)
 }
 
+test "a giggle that ends with the procession wasn't heard during the welcome" {
+  var player = Player.new()
+  player.wait(20)
+  player.press(right)
+  player.wait(30)
+  player.press(right)
+  player.wait(100)
+  expect player.app.game.now == 120 and player.sees("It was last heard during The Procession.")
+}
+
 test "the family tree says when a friend caught it, and during which part" {
   var player = Player.new()
   player.app.game = Game.new(seating_with(friends: [27, 28]))
