@@ -1,4 +1,4 @@
-import ./bots
+import ./bots { Move }
 
 fn screen(game: Game, family: Family, selected: Size) -> Text {
   var frame = Frame.new((80, 24))
@@ -13,6 +13,27 @@ test rank {
   13_000 => "a Proper Fit of the Giggles"
   15_999 => "a Proper Fit of the Giggles"
   16_000 => "the Stuff of Legend"
+}
+
+test "wherever the player gives up, the epitaph names the part that had the last sound" (
+  seed: Int,
+) {
+  set_time_limit(120s)
+  last_move = each(Move.wait, Move.trick(:nudge))
+  _ = bots.watch(each(:careful, :rowdy), seed, game => {
+    if game.outcome() is not none { return }
+
+    var abandoned = copy game, last_sound = game.now
+    bots.make_move(edit abandoned, last_move)
+    while abandoned.outcome() is none {
+      if abandoned.hall.noise() > 0 { last_sound = abandoned.now }
+      abandoned.tick()
+    }
+
+    if abandoned.outcome() is some(outcome) and outcome is not :survived {
+      expect epitaph(abandoned, outcome).contains(" during {part_at(last_sound).title}.")
+    }
+  })
 }
 
 // A laugh and its ancestors, from the record alone.
