@@ -55,11 +55,11 @@ fn draw_heading(edit frame: Frame, row: Int, title: Str) {
 }
 
 fn epitaph(game: Game, outcome: Outcome) -> Text {
-  title = part_at(game.now).title
   match outcome {
     :survived => "It reaches the sandwiches, and is hailed as {rank(game.score)}."
-    :died_out => "It was last heard during {title}. Dignity prevails."
-    :uproar => "The usher cleared the hall during {title}."
+    // The clock stops on the first beat without a giggle, which may belong to the next part.
+    :died_out => "It was last heard during {part_at(game.now - 1).title}. Dignity prevails."
+    :uproar => "The usher cleared the hall during {part_at(game.now).title}."
   }
 }
 

@@ -116,11 +116,11 @@ test "each ending is announced as itself, in the hall and on the closing screen"
   player.look()
   expect player.screen.lines()[22].trim() == headline
 
-  title = part_at(player.app.game.now).title
+  now = player.app.game.now
   epitaph = match outcome {
     :survived => "It reaches the sandwiches"
-    :died_out => "It was last heard during {title}. Dignity prevails."
-    :uproar => "The usher cleared the hall during {title}."
+    :died_out => "It was last heard during {part_at(now - 1).title}. Dignity prevails."
+    :uproar => "The usher cleared the hall during {part_at(now).title}."
   }
 
   player.wait(25)
