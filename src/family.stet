@@ -27,6 +27,12 @@ spec fn hangs_from_parents(members: [Member]) -> Bool {
   }
 }
 
+// How many of the laughs before `end` were caused by `parent`, and so came after it.
+spec fn child_count(laughs: [Laugh], parent: Int, end: Int) -> Int {
+  if end <= parent + 1 or end <= 0 or end > laughs.size { return 0 }
+  child_count(laughs, parent, end - 1) + if laughs[end - 1].source == parent { 1 } else { 0 }
+}
+
 // `laughs` is a hall's record, in which each source comes before the laughs that it caused.
 pub fn Family.new(laughs: [Laugh]) -> Family {
   // Every laugh is in the tree once, as a child of the laugh that caused it.
@@ -37,9 +43,15 @@ pub fn Family.new(laughs: [Laugh]) -> Family {
     every child in member.children { child < laughs.size and laughs[child].source == at }
   }
 
+  // No child is listed twice, which would count it twice among the descendants.
+  claim every at, member in result.members {
+    member.children.size == child_count(laughs, at, laughs.size)
+  }
+
   var members = List<Member>()
   for index, laugh in laughs {
     invariant members.size == index and hangs_from_parents(members)
+    invariant every at, member in members { member.children.size == child_count(laughs, at, index) }
 
     if laugh.source is some(parent) {
       members[parent].children.push(index)

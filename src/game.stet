@@ -204,6 +204,11 @@ pub fn Game.play_trick(edit self, trick: Trick) {
     identical(self, Game { ..old self, news: @news })
   }
 
+  // The claim above shares `is_gaffe_open` with the code, so this one does without it.
+  claim if @score != old @score {
+    is_funny(@now) and not old @has_used_gaffe and @has_used_gaffe
+  }
+
   if @outcome() is not none { return }
   if @breath < breath_per_trick { return @tell(:out_of_breath) }
   if not @hall.play_trick(@host, trick) { return @tell(:no_effect(trick, @host)) }

@@ -57,6 +57,19 @@ pub fn distance(a: Seat, b: Seat) -> Int {
   (row_of(a) - row_of(b)).abs() + (column_of(a) - column_of(b)).abs()
 }
 
+// Claims use `distance` to say who is nearest, so it has to count the hops of the shortest way:
+// no hop gains more than one, and until the two seats meet, some hop does gain one.
+pub proof fn distance_counts_hops(from: Seat, to: Seat) {
+  claim distance(from, to) >= 0 and (distance(from, to) == 0) == (from == to)
+  claim every way: Direction {
+    if neighbor(from, way) is some(next) { distance(next, to) >= distance(from, to) - 1 }
+  }
+
+  claim from == to or any way: Direction {
+    neighbor(from, way) is some(next) and distance(next, to) < distance(from, to)
+  }
+}
+
 // Returns none at the edge of the hall.
 pub fn neighbor(seat: Seat, direction: Direction) -> Seat? {
   claim if result is some(other) { distance(seat, other) == 1 }
