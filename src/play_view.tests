@@ -172,3 +172,49 @@ test "the bar of the host's time runs down, and never runs into their name" {
   for _ in 0..34 { game.tick() }
   expect screen(game)[21].starts_with(" ■········· G24 is holding")
 }
+
+// The style of the first run on that row that has the text.
+fn style_at(game: Game, row: Int, text: Str) -> Style? {
+  var frame = Frame.new((80, 24))
+  draw(edit frame, game)
+  frame.runs()[row].first_where(run => run.text.contains(text))?.style
+}
+
+test "the meter is green as far as the cover, and red beyond it" {
+  var game = Game.new(seating_with(honkers: [24, 25, 26]))
+  expect style_at(game, 3, " 2/22") == Style {}
+  for _ in 0..3 {
+    game.play_trick(:nudge)
+    game.hop(:right)
+  }
+
+  expect style_at(game, 3, "█")?.color == :green
+  expect style_at(game, 3, each("!", " 25/22"))?.color == :red
+}
+
+test "the strip has a color for each kind of part" {
+  game = bots.watch(:careful, 0, seen => {
+    // The strip begins with the current part's label, unless a gaffe's stars cover it.
+    color = style_at(seen, 2, if is_funny(seen.now) { "*" } else { "|" })?.color
+    match part_at(seen.now).kind {
+      :applause => expect color == :green
+      :music => expect color == :cyan
+      :speech => expect color == :yellow
+      :silence => expect color == :red
+    }
+  })
+
+  expect game.outcome() == :survived  // So every part was seen.
+}
+
+test "the player's face is highlighted, a calm one is plain and a stony one is dim" {
+  var game = Game.new(seating_with())
+  for beat in 0..70 {
+    if beat == 30 { game.hop(:right) }
+    game.tick()
+  }
+
+  expect style_at(game, 11, "(o_o)") == Style {}
+  expect style_at(game, 11, "(-_-)") == Style { dim: true }
+  expect style_at(game, 11, "(>o<)") == Style { color: :magenta, bold: true, reverse: true }
+}
