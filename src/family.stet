@@ -50,7 +50,10 @@ pub fn Family.new(laughs: [Laugh]) -> Family {
 
   var members = List<Member>()
   for index, laugh in laughs {
+    // The tree is true of the laughs so far.
     invariant members.size == index and hangs_from_parents(members)
+
+    // Each of them has been added to its parent's children just once.
     invariant every at, member in members { member.children.size == child_count(laughs, at, index) }
 
     if laugh.source is some(parent) {
