@@ -213,3 +213,67 @@ test "the usher can be seen coming, and then glaring" {
   player.wait(4)
   expect player.sees("SHHH!") and player.sees("along row 3") and player.sees("Usher's visits 1/3")
 }
+
+// A game in hall 5, in which the player presses the next of `hops` every `pace` beats.
+data Script { hops: Text, pace: Int }
+
+const tall_game = Script { hops: "jhjjkhkkhh", pace: 15 }
+
+fn Player.following(script: Script, beats: Int) -> Player {
+  var player = Player.new()
+  player.app.play(5)
+  for beat in 1..=beats {
+    player.wait(1)
+    if beat % script.pace == 0 and script.hops.get(beat / script.pace - 1) is some(key) {
+      player.press("{Char(key)}")
+    }
+  }
+
+  player
+}
+
+fn Player.at_the_close_of(script: Script) -> Player {
+  var player = Player.following(script, script.hops.size * script.pace)
+  while player.app.screen is :playing { player.wait(1) }
+  player
+}
+
+fn Player.resize(edit self, size: (Int, Int)) {
+  @session.resize(size)
+  @look()
+}
+
+// The closing screen's headings, each with the lines between it and the next.
+fn Player.sections(self) -> List<(Text, List<Text>)> {
+  var sections = List<(Text, List<Text>)>()
+  for line in @screen.lines() {
+    if line.cut_text(" ┄") is (heading, some(_)) {
+      sections.push((Text(heading.trim()), []))
+    } else if not sections.is_empty() {
+      sections[sections.size - 1].1.push(line)
+    }
+  }
+
+  sections
+}
+
+test "the map counts the laughs that it can't hold, and grows with the window" {
+  var player = Player.at_the_close_of(tall_game)
+  expect player.sees("Score 1,311  ·  19 laughs") and player.sees("9 generations")
+  expect player.sees("The family tree (4 laughs out of view) ┄")
+
+  player.press(right)
+  player.resize((120, 40))
+  [(heading, map), (_, close_up), _] = player.sections() else panic("there are three headings")
+  expect heading == "The family tree" and map.size == 9 and close_up.size == 21
+  expect map.sum(line => line.count("•") + line.count("┬")) == 19
+  hall = player.app.game.hall
+  for laugh in hall.laughs {
+    expect close_up.any(line => line.contains(hall.seating.guests[laugh.seat].name))
+  }
+
+  expect player.sees("Boris caught it from")
+  player.resize((80, 24))
+  expect player.sees("The family tree (4 laughs out of view) ┄")
+  expect player.sees("Boris caught it from")
+}
