@@ -1,4 +1,6 @@
+import random
 import ./bots { Move }
+import ./hall { Laugh }
 
 fn screen(game: Game, family: Family, selected: Size) -> Text {
   var frame = Frame.new((80, 24))
@@ -79,4 +81,73 @@ test "the map and the close-up both follow the selected laugh" {
   for row, line in tree_view.draw(game.hall, family, last, zoom, (78, 7)).text().lines() {
     expect shown[top + row].trim_end() == " {line}".trim_end()
   }
+}
+
+// The map or the close-up, read back from the screen. `selected` is where the highlight begins.
+type Pane { heading: Text, cells: List<List<Char>>, selected: (Int, Int) }
+
+fn Pane.new(frame: Frame, title: Str) -> Pane {
+  (text, runs) = (frame.text(), frame.runs())
+  lines = text.lines()
+  top = lines.find_where(line => line.starts_with(" {title}")) else panic("there's no {title}")
+  var cells = List<List<Char>>(), highlights = List<(Int, Int)>()
+  for y, line in lines[top + 1..] {
+    if line.contains("┄") { break }
+    cells.push(line.pad_end(frame.columns).char_list()[1..frame.columns - 1])
+
+    var x = -1
+    for run in runs[top + 1 + y] {
+      if run.style.reverse { highlights.push((x, y)) }
+      x += run.text.char_count()
+    }
+  }
+
+  expect highlights.size == 1
+  Pane { heading: lines[top].cut_text("┄").0.trim(), cells, selected: highlights[0] }
+}
+
+// Gives a long game's laughs new sources, to make a tree that's too long for the map, too tall or
+// in between. Shows `look` the closing screen with each laugh selected, in a window of any size.
+fn browse_any_tree(seed: Int, look: fn(Frame, Hall, Family, Size)) {
+  game = bots.play(:careful, 0)
+  var rng = random.new(seed), laughs = List<Laugh>()
+  (count, fork_chance) = each(
+    (game.hall.laughs.size, 0.05),
+    (game.hall.laughs.size, 0.9),
+    (1 + rng.below(game.hall.laughs.size), rng.float()),
+  )
+  for index, laugh in game.hall.laughs[..count] {
+    back = if index > 0 and rng.chance(fork_chance) { 1 + rng.below(min(index, 12)) } else { 1 }
+    laughs.push(Laugh { ..laugh, source: Size.of(index - back) })
+  }
+
+  family = Family.new(laughs)
+  for selected in 0..count {
+    var frame =
+      Frame.new(if rng.chance(0.3) { (80, 24) } else { (80 + rng.below(50), 24 + rng.below(20)) })
+    draw(edit frame, game, family, selected)
+    look(frame, game.hall, family, selected)
+  }
+}
+
+test "every laugh is on the map or in its count, and the map takes the lines that it needs" (
+  seed: Int,
+) {
+  set_time_limit(120s)
+  browse_any_tree(seed, (frame, _, family, _) => {
+    map = Pane.new(frame, "The family tree")
+    drawn = map.cells.sum(line => line.count(cell => cell is '•' | '┬'))
+    expect map.heading == match family.members.size - drawn {
+      0 => "The family tree"
+      1 => "The family tree (1 laugh out of view)"
+      missing => "The family tree ({missing} laughs out of view)"
+    }
+
+    (lines, close_up_lines) = (map.cells.size, Pane.new(frame, "Up close").cells.size)
+    expect lines >= 7 and close_up_lines >= 7 and lines + close_up_lines == frame.rows - 10
+    if lines > 7 { expect lines <= family.lane_count() }
+    if close_up_lines > 7 { expect lines >= family.lane_count() }
+    expect (drawn == family.members.size)
+      == (lines >= family.lane_count() and frame.columns - 2 >= family.generation_count())
+  })
 }
