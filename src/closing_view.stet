@@ -7,6 +7,9 @@ import ./hall { Hall }
 import ./palette { put_centered }
 import ./tree_view
 
+// The map and the close-up each have this many lines in the smallest window.
+const min_tree_rows = 7
+
 pub table headline(outcome: Outcome) -> Str {
   :survived => "THE GIGGLE LIVES!"
   :died_out => "THE GIGGLE HAS DIED OUT"
@@ -38,15 +41,40 @@ pub fn draw(edit frame: Frame, game: Game, family: Family, selected: Size) {
   put_centered(edit frame, 2, totals(game, family), palette.strong)
 
   width = frame.columns - 2
-  draw_heading(edit frame, 4, "The family tree")
-  frame.put_frame(1, 5, tree_view.draw(game.hall, family, selected, :map, (width, 7)))
-  draw_heading(edit frame, 12, "Up close")
-  frame.put_frame(1, 13, tree_view.draw(game.hall, family, selected, :names, (width, 7)))
+  (map_rows, close_up_rows) = share_rows(frame.rows, family.lane_count())
+  map = tree_view.draw(game.hall, family, selected, :map, (width, map_rows))
+  draw_heading(edit frame, 4, map_heading(map.out_of_view))
+  frame.put_frame(1, 5, map.frame)
+
+  close_up = tree_view.draw(game.hall, family, selected, :names, (width, close_up_rows))
+  draw_heading(edit frame, 5 + map_rows, "Up close")
+  frame.put_frame(1, 6 + map_rows, close_up.frame)
 
   member = family.members[selected]
   descendants = member.descendants.with_noun("descendant", "descendants")
-  draw_heading(edit frame, 20, "Generation {member.generation + 1}, with {descendants}")
-  frame.put(1, 21, origin(game.hall, selected), palette.plain)
+  draw_heading(edit frame, frame.rows - 4, "Generation {member.generation + 1}, with {descendants}")
+  frame.put(1, frame.rows - 3, origin(game.hall, selected), palette.plain)
+}
+
+// The heights of the map and the close-up, for a tree that's `lanes` tall.
+fn share_rows(window_rows: Size, lanes: Size) -> (Size, Size) {
+  require window_rows >= palette.rows
+
+  // Each keeps seven lines, and together they fill all but the ten that have text or a gap.
+  claim result.0 >= 7 and result.1 >= 7 and result.0 + result.1 == window_rows - 10
+
+  // The close-up grows only once the map holds the whole tree, and the map grows no further.
+  claim if result.1 > 7 { result.0 >= lanes }
+  claim if result.0 > 7 { result.0 <= lanes }
+
+  extra = window_rows - palette.rows
+  for_map = (lanes - min_tree_rows).clamp(0, extra)
+  (min_tree_rows + for_map, min_tree_rows + extra - for_map)
+}
+
+fn map_heading(out_of_view: Size) -> Text {
+  if out_of_view == 0 { return "The family tree" }
+  "The family tree ({out_of_view.with_noun("laugh", "laughs")} out of view)"
 }
 
 fn draw_heading(edit frame: Frame, row: Int, title: Str) {

@@ -78,7 +78,7 @@ test "the map and the close-up both follow the selected laugh" {
   (family, last) = (Family.new(game.hall.laughs), game.hall.laughs.size - 1)
   (zoom, top) = each((tree_view.Zoom.map, 5), (tree_view.Zoom.names, 13))
   shown = screen(game, family, last).lines()
-  for row, line in tree_view.draw(game.hall, family, last, zoom, (78, 7)).text().lines() {
+  for row, line in tree_view.draw(game.hall, family, last, zoom, (78, 7)).frame.text().lines() {
     expect shown[top + row].trim_end() == " {line}".trim_end()
   }
 }

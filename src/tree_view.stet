@@ -11,10 +11,13 @@ pub table Zoom | width: Int | fork: Int {
   names        | 8          | 6
 }
 
+// As much of the tree as fits, and how many laughs that leaves out.
+pub data Excerpt { frame: Frame, out_of_view: Size }
+
 // Draws as much of the tree as fits in `size`, around the selected laugh. Each laugh has the color
 // of the part in which it began, and the selected one's ancestors are bold.
-pub fn draw(hall: Hall, family: Family, selected: Size, zoom: Zoom, size: (Int, Int)) -> Frame {
-  var frame = Frame.new(size)
+pub fn draw(hall: Hall, family: Family, selected: Size, zoom: Zoom, size: (Int, Int)) -> Excerpt {
+  var frame = Frame.new(size), out_of_view = 0
   focus = family.members[selected]
   left =
     scroll(focus.generation * zoom.width, family.generation_count() * zoom.width, frame.columns)
@@ -27,6 +30,8 @@ pub fn draw(hall: Hall, family: Family, selected: Size, zoom: Zoom, size: (Int, 
     if not member.children.is_empty() { frame.put(x, y, "─".repeat(zoom.width), style) }
     draw_fork(edit frame, family, member, x + zoom.fork, top, style)
 
+    if not (0 <= x < frame.columns and 0 <= y < frame.rows) { out_of_view += 1 }
+
     label_style = Style { ..style, reverse: index == selected }
     match zoom {
       :names => {
@@ -37,11 +42,15 @@ pub fn draw(hall: Hall, family: Family, selected: Size, zoom: Zoom, size: (Int, 
     }
   }
 
-  frame
+  Excerpt { frame, out_of_view }
 }
 
 // The first position to show, so that `focus` is as near the middle as the ends allow.
 fn scroll(focus: Int, total: Int, visible: Int) -> Int {
+  // The focus is in view, and nothing is scrolled out of view while there's room for it.
+  claim if 0 <= focus < total and visible > 0 { result <= focus < result + visible }
+  claim result == 0 or 0 < result <= total - visible
+
   (focus - visible / 2).clamp(0, max(total - visible, 0))
 }
 

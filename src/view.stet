@@ -71,8 +71,9 @@ fn show_closing(edit app: App) {
   if ui.is_pressed(:char('n')) { app.play(app.seed +% 1) }  // Any other seed will do.
 
   :closing(family, selected) = app.screen else return
-  page("arrows explore   r replay hall {app.seed}   n new hall   q quit", (edit frame) => {
-    closing_view.draw(edit frame, app.game, family, selected)
+  ui.canvas((edit window) => {
+    closing_view.draw(edit window, app.game, family, selected)
+    draw_keys(edit window, "arrows explore   r replay hall {app.seed}   n new hall   q quit")
   })
 }
 
@@ -90,11 +91,15 @@ fn page(keys: Str, draw: fn(edit Frame)) {
   ui.canvas((edit window) => {
     var frame = Frame.new((palette.columns, palette.rows))
     draw(edit frame)
-    palette.put_centered(edit frame, frame.rows - 1, keys, palette.faint)
+    draw_keys(edit frame, keys)
     window.put_frame(
       max(window.columns - frame.columns, 0) / 2,
       max(window.rows - frame.rows, 0) / 2,
       frame,
     )
   })
+}
+
+fn draw_keys(edit frame: Frame, keys: Str) {
+  palette.put_centered(edit frame, frame.rows - 1, keys, palette.faint)
 }
