@@ -218,6 +218,7 @@ test "the usher can be seen coming, and then glaring" {
 data Script { hops: Text, pace: Int }
 
 const tall_game = Script { hops: "jhjjkhkkhh", pace: 15 }
+const long_game = Script { hops: "lllllkkhhhhh", pace: 15 }
 
 fn Player.following(script: Script, beats: Int) -> Player {
   var player = Player.new()
@@ -276,4 +277,46 @@ test "the map counts the laughs that it can't hold, and grows with the window" {
   player.resize((80, 24))
   expect player.sees("The family tree (4 laughs out of view) ┄")
   expect player.sees("Boris caught it from")
+}
+
+fn Player.names_up_close(self) -> List<Text> {
+  var letters = ""
+  for char in @sections()[1].1.join(" ").chars {
+    letters.push_char(if char is 'A'..='Z' | 'a'..='z' { char } else { ' ' })
+  }
+
+  letters.words().map(word => Text(word))
+}
+
+test "names stay whole as the close-up scrolls, and its heading points to the rest" {
+  var player = Player.at_the_close_of(long_game)
+  expect player.sees("Score 1,423  ·  17 laughs") and player.sees("13 generations")
+  guests = player.app.game.hall.seating.guests.map(guest => guest.name)
+  for _ in 0..12 {
+    player.press(right)
+    for name in player.names_up_close() { expect guests.has(name) }
+    expect player.names_up_close().any(name => player.sees(" {name} caught it from"))
+  }
+
+  expect player.sees("Mei caught it from") and player.sees("Up close ← ┄")
+  player.resize((120, 24))
+  names = player.names_up_close()
+  expect player.sees("Up close ┄")
+    and names.size == 17
+    and names[0] == "Maud"
+    and names[12] == "Mei"
+}
+
+test "the close-up's heading has an arrow only while the window leaves laughs out" {
+  (script, headings) = each(
+    (tall_game, ["The family tree (4 laughs out of view)", "Up close ↓"]),
+    (long_game, ["The family tree", "Up close →"]),
+  )
+  var player = Player.at_the_close_of(script)
+  for heading in headings { expect player.sees("{heading} ┄") }
+  player.press(right)
+  player.resize((120, 40))
+  expect player.sees("The family tree ┄") and player.sees("Up close ┄")
+  player.resize((80, 24))
+  for heading in headings { expect player.sees("{heading} ┄") }
 }
