@@ -151,3 +151,46 @@ test "every laugh is on the map or in its count, and the map takes the lines tha
       == (lines >= family.lane_count() and frame.columns - 2 >= family.generation_count())
   })
 }
+
+// Each run of letters, with its column and line.
+fn Pane.words(self) -> List<(Int, Int, Text)> {
+  var words = List<(Int, Int, Text)>()
+  for y, line in @cells {
+    var is_in_word = false
+    for x, cell in line {
+      is_letter = cell is 'A'..='Z' | 'a'..='z'
+      if is_letter and not is_in_word { words.push((x, y, "")) }
+      if is_letter { words[words.size - 1].2.push_char(cell) }
+      is_in_word = is_letter
+    }
+  }
+
+  words
+}
+
+test "every name is whole in the close-up, or else left out and pointed to by an arrow" (
+  seed: Int,
+) {
+  set_time_limit(120s)
+  browse_any_tree(seed, (frame, hall, family, selected) => {
+    (close_up, focus) = (Pane.new(frame, "Up close"), family.members[selected])
+    var names = List<(Int, Int, Text)>(), arrows = Set<Char>()
+    for index, member in family.members {
+      name = hall.seating.guests[hall.laughs[index].seat].name
+      x = close_up.selected.0 + 8 * (member.generation - focus.generation)
+      y = close_up.selected.1 + member.lane - focus.lane
+      var beyond = List<Char>()
+      if x < 0 { beyond.push('←') }
+      if x + name.size > frame.columns - 2 { beyond.push('→') }
+      if y < 0 { beyond.push('↑') }
+      if y >= close_up.cells.size { beyond.push('↓') }
+      if beyond.is_empty() { names.push((x, y, name)) } else { expect index != selected }
+      arrows.extend(beyond)
+    }
+
+    expect close_up.words().sorted() == names.sorted()
+    expect close_up.heading
+      == "Up close"
+        + ['←', '→', '↑', '↓'].filter(way => arrows.has(way)).map(way => " {way}").join("")
+  })
+}
