@@ -5,6 +5,7 @@ import ./family { Family }
 import ./game { Game, Outcome }
 import ./hall { Hall }
 import ./palette { put_centered }
+import ./seating { Direction }
 import ./tree_view
 
 // The map and the close-up each have this many lines in the smallest window.
@@ -47,7 +48,7 @@ pub fn draw(edit frame: Frame, game: Game, family: Family, selected: Size) {
   frame.put_frame(1, 5, map.frame)
 
   close_up = tree_view.draw(game.hall, family, selected, :names, (width, close_up_rows))
-  draw_heading(edit frame, 5 + map_rows, "Up close")
+  draw_heading(edit frame, 5 + map_rows, close_up_heading(close_up.sides_with_more))
   frame.put_frame(1, 6 + map_rows, close_up.frame)
 
   member = family.members[selected]
@@ -75,6 +76,22 @@ fn share_rows(window_rows: Size, lanes: Size) -> (Size, Size) {
 fn map_heading(out_of_view: Size) -> Text {
   if out_of_view == 0 { return "The family tree" }
   "The family tree ({out_of_view.with_noun("laugh", "laughs")} out of view)"
+}
+
+table arrow(side: Direction) -> Str {
+  :left  => "←"
+  :right => "→"
+  :up    => "↑"
+  :down  => "↓"
+}
+
+fn close_up_heading(sides_with_more: Set<Direction>) -> Text {
+  var heading = "Up close"
+  for side in Direction.all {
+    if sides_with_more.has(side) { heading.add(" {arrow(side)}") }
+  }
+
+  heading
 }
 
 fn draw_heading(edit frame: Frame, row: Int, title: Str) {

@@ -4,6 +4,7 @@ import ./ceremony { part_at }
 import ./family { Family, Member }
 import ./hall { Hall }
 import ./palette
+import ./seating { Direction }
 
 // `fork` is the column, within a generation, from which the branches to the next one hang.
 pub table Zoom | width: Int | fork: Int {
@@ -11,13 +12,13 @@ pub table Zoom | width: Int | fork: Int {
   names        | 8          | 6
 }
 
-// As much of the tree as fits, and how many laughs that leaves out.
-pub data Excerpt { frame: Frame, out_of_view: Size }
+// As much of the tree as fits, how many laughs that leaves out, and the sides that they're beyond.
+pub data Excerpt { frame: Frame, out_of_view: Size, sides_with_more: Set<Direction> }
 
 // Draws as much of the tree as fits in `size`, around the selected laugh. Each laugh has the color
 // of the part in which it began, and the selected one's ancestors are bold.
 pub fn draw(hall: Hall, family: Family, selected: Size, zoom: Zoom, size: (Int, Int)) -> Excerpt {
-  var frame = Frame.new(size), out_of_view = 0
+  var frame = Frame.new(size), out_of_view = 0, sides_with_more = Set<Direction>()
   focus = family.members[selected]
   left =
     scroll(focus.generation * zoom.width, family.generation_count() * zoom.width, frame.columns)
@@ -29,20 +30,34 @@ pub fn draw(hall: Hall, family: Family, selected: Size, zoom: Zoom, size: (Int, 
     style = Style { color: palette.color_of(part_at(laugh.began).kind), bold: ancestry.has(index) }
     if not member.children.is_empty() { frame.put(x, y, "─".repeat(zoom.width), style) }
     draw_fork(edit frame, family, member, x + zoom.fork, top, style)
+    if zoom is :names and member.parent is not none { frame.put(x - 1, y, "─", style) }
 
-    if not (0 <= x < frame.columns and 0 <= y < frame.rows) { out_of_view += 1 }
+    label = match zoom {
+      :names => hall.seating.guests[laugh.seat].name
+      :map => "•"
+    }
 
-    label_style = Style { ..style, reverse: index == selected }
-    match zoom {
-      :names => {
-        if member.parent is not none { frame.put(x - 1, y, "─", style) }
-        frame.put(x, y, hall.seating.guests[laugh.seat].name, label_style)
-      }
-      :map => if member.children.size < 2 or index == selected { frame.put(x, y, "•", label_style) }
+    sides = Direction.all.filter(side => is_past_edge(frame, side, x, y, label.char_count()))
+    if not sides.is_empty() {
+      out_of_view += 1
+      sides_with_more.extend(sides)
+    } else if zoom is :names or member.children.size < 2 or index == selected {
+      // On the map, a fork stands for its laugh unless that's selected.
+      frame.put(x, y, label, Style { ..style, reverse: index == selected })
     }
   }
 
-  Excerpt { frame, out_of_view }
+  Excerpt { frame, out_of_view, sides_with_more }
+}
+
+// True if any part of a label at (x, y) is beyond that side of the frame.
+fn is_past_edge(frame: Frame, side: Direction, x: Int, y: Int, width: Size) -> Bool {
+  match side {
+    :left => x < 0
+    :right => x + width > frame.columns
+    :up => y < 0
+    :down => y >= frame.rows
+  }
 }
 
 // The first position to show, so that `focus` is as near the middle as the ends allow.
