@@ -219,6 +219,7 @@ data Script { hops: Text, pace: Int }
 
 const tall_game = Script { hops: "jhjjkhkkhh", pace: 15 }
 const long_game = Script { hops: "lllllkkhhhhh", pace: 15 }
+const slow_game = Script { hops: "lll", pace: 20 }
 
 fn Player.following(script: Script, beats: Int) -> Player {
   var player = Player.new()
@@ -319,4 +320,21 @@ test "the close-up's heading has an arrow only while the window leaves laughs ou
   expect player.sees("The family tree ┄") and player.sees("Up close ┄")
   player.resize((80, 24))
   for heading in headings { expect player.sees("{heading} ┄") }
+}
+
+fn strip_at(beat: Int) -> Text {
+  Player.following(slow_game, beat).screen.lines()[2].trim_prefix(" Ahead ").trim_end()
+}
+
+test "a label shrinks to its cover, and then to its bar, as the stars come closer" {
+  expect strip_at(73).starts_with("|music 22*******|speech 14")
+  expect strip_at(76).starts_with("|22     *******|speech 14")
+  expect strip_at(91).starts_with("|22*******|speech 14")
+  expect strip_at(94).starts_with("| *******|speech 14")
+  expect strip_at(100).starts_with("*******|speech 14")
+}
+
+test "a label at the strip's end shows just its cover until all of it fits" {
+  expect strip_at(137).ends_with("|30")
+  expect strip_at(140).ends_with("|applause 30")
 }
