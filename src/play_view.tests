@@ -38,6 +38,41 @@ test "throughout a game, the strip shows where each part and gaffe will come" {
   })
 }
 
+test "at every beat, each label is the longest that fits whole, and the strip has no other text" {
+  set_time_limit(120s)
+  for now in 0..total_beats {
+    var frame = Frame.new((80, 1))
+    draw_what_is_ahead(edit frame, 0, now)
+    runs = frame.runs()[0].filter(run => run.style.reverse)
+    strip = runs.map(run => run.text).join("")
+    colors = runs.flat_map(run => List.filled(run.text.size, run.style.color))
+    expect frame.text().trim_end() == " Ahead {strip}".trim_end()
+    expect strip.size == min(72, (total_beats - now).ceil_div(3))
+
+    for column, mark in strip.bytes {
+      beat = now + 3 * column
+      part = part_at(beat)
+      is_first = column == 0 or part != part_at(beat - 3)
+      expect colors[column] == palette.color_of(part.kind)
+      expect (mark == '*') == is_funny(beat) and (mark == '|') == (is_first and not is_funny(beat))
+
+      rest = strip[column + 1..].cut('|').0.cut('*').0
+      if mark == '*' { expect rest.is_blank() }
+      if mark == '|' {
+        (whole, cover) = ("{part.kind.name} {part.cover}", "{part.cover}")
+        expect rest.trim_end()
+          == if whole.size <= rest.size {
+            whole
+          } else if cover.size <= rest.size {
+            cover
+          } else {
+            ""
+          }
+      }
+    }
+  }
+}
+
 test "the player is told why a key did nothing, or why they've moved" {
   game = Game.new(seating_with())
   expect report(game, :bounced_off(3)) == "G3 is stony, and can't catch it yet."
