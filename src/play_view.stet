@@ -1,6 +1,6 @@
 // Draws a ceremony in progress: the stage, what's ahead, the noise, the hall and the player.
 import extra/tui { Frame, Style }
-import ./ceremony { Beat, Kind, clock, is_funny, part_at, total_beats, words_at }
+import ./ceremony { Beat, Kind, Part, clock, is_funny, part_at, total_beats, words_at }
 import ./closing_view { headline }
 import ./game { Game, News, breath_per_trick, full_breath, max_visits }
 import ./hall_view
@@ -63,15 +63,23 @@ fn draw_banner(edit frame: Frame, text: Str) {
 // Stars mark the gaffes.
 fn draw_what_is_ahead(edit frame: Frame, row: Int, now: Beat) {
   frame.put(1, row, "Ahead", palette.faint)
-  var title = part_at(now).title, start = 0
-  for column in 0..palette.columns - gauge_column - 1 {
-    beat = Beat.of(now + column * beats_per_column) else break
-    part = part_at(beat)
-    if part.title != title { (title, start) = (part.title, column) }
-    label = "|{part.kind.name} {part.cover}"
-    letter: u8 = if is_funny(beat) { '*' } else { label.get(column - start) else ' ' }
-    frame.put(gauge_column + column, row, "{Char(letter)}", style_of(part.kind))
+  beats = List
+    .filled_by(palette.columns - gauge_column - 1, column => now + column * beats_per_column)
+    .filter_map(beat => Beat.of(beat))
+  var x = gauge_column
+  for stretch in beats.chunks_by(beat => part_at(beat).title) {
+    part = part_at(stretch[0])
+    marks = stretch.map(beat => if is_funny(beat) { "*" } else { " " }).join("")
+    frame.put(x, row, marks, style_of(part.kind))
+    frame.put(x, row, label(part, room: marks.find_or_end('*')), style_of(part.kind))
+    x += stretch.size
   }
+}
+
+// The longest label that fits whole, since a cover that's cut short reads as a smaller one.
+fn label(part: Part, room: Size) -> Text {
+  labels: List<Text> = ["|{part.kind.name} {part.cover}", "|{part.cover}", "|"]
+  labels.first_where(text => text.size <= room) else ""
 }
 
 fn draw_noise(edit frame: Frame, row: Int, game: Game) {

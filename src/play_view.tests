@@ -29,10 +29,9 @@ test "throughout a game, the strip shows where each part and gaffe will come" {
       part = part_at(beat)
       expect (strip[column] == '*') == is_funny(beat)
       expect (strip[column] == '|') == (part.title != part_at(beat - 3).title)
-      if strip[column] == '|' {
-        expect strip[column..].starts_with(
-          "|{part.kind.name} {part.cover}".first_bytes(72 - column)
-        )
+      whole = "|{part.kind.name} {part.cover}"
+      if strip[column] == '|' and column + whole.size <= 72 {
+        expect strip[column..].starts_with(whole)
       }
     }
   })
