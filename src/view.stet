@@ -12,11 +12,11 @@ import ./seating { Direction }
 // How long the hall stays on the screen after the end, so that the player sees what happened.
 const last_look = 2500ms
 
-table keys_for(direction: Direction) -> (Key, Key) {
-  :left  => (:left, :char('h'))
-  :right => (:right, :char('l'))
-  :up    => (:up, :char('k'))
-  :down  => (:down, :char('j'))
+table keys_for(direction: Direction) -> (Key, Char) {
+  :left  => (:left, 'h')
+  :right => (:right, 'l')
+  :up    => (:up, 'k')
+  :down  => (:down, 'j')
 }
 
 // This runs again after every key or timer, so it changes the state only inside a handler.
@@ -37,11 +37,11 @@ pub fn show(edit app: App) {
     }
   })
 
-  if ui.is_pressed(:char('q')) { ui.quit() }
+  if is_letter_pressed('q') { ui.quit() }
 }
 
 fn show_help(edit app: App, keys: Str) {
-  if ui.is_pressed(:char(' ')) or ui.is_pressed(:enter) or ui.is_pressed(:char('p')) {
+  if ui.is_pressed(:char(' ')) or ui.is_pressed(:enter) or is_letter_pressed('p') {
     app.screen = :playing
   }
 
@@ -51,9 +51,9 @@ fn show_help(edit app: App, keys: Str) {
 fn show_ceremony(edit app: App) {
   if pressed_direction() is some(direction) { app.game.hop(direction) }
   if ui.is_pressed(:char(' ')) { app.game.play_trick(:nudge) }
-  if ui.is_pressed(:char('s')) { app.game.play_trick(:stifle) }
+  if is_letter_pressed('s') { app.game.play_trick(:stifle) }
   if app.game.outcome() is none {
-    if ui.is_pressed(:char('p')) { app.screen = :paused }
+    if is_letter_pressed('p') { app.screen = :paused }
     if ui.every("beat", beat_length) { app.game.tick() }
   } else if ui.after("last look", last_look) {
     app.show_family_tree()
@@ -67,8 +67,8 @@ fn show_ceremony(edit app: App) {
 
 fn show_closing(edit app: App) {
   if pressed_direction() is some(direction) { app.select_relative(direction) }
-  if ui.is_pressed(:char('r')) { app.play(app.seed) }
-  if ui.is_pressed(:char('n')) { app.play(app.seed +% 1) }  // Any other seed will do.
+  if is_letter_pressed('r') { app.play(app.seed) }
+  if is_letter_pressed('n') { app.play(app.seed +% 1) }  // Any other seed will do.
 
   :closing(family, selected) = app.screen else return
   ui.canvas((edit window) => {
@@ -77,10 +77,15 @@ fn show_closing(edit app: App) {
   })
 }
 
+// A capital counts too, so that the keys work with Caps Lock on.
+fn is_letter_pressed(letter: Char) -> Bool {
+  ui.is_pressed(:char(letter)) or ui.is_pressed(:char(letter.upper_ascii()))
+}
+
 fn pressed_direction() -> Direction? {
   for direction in Direction.all {
     (arrow, letter) = keys_for(direction)
-    if ui.is_pressed(arrow) or ui.is_pressed(letter) { return direction }
+    if ui.is_pressed(arrow) or is_letter_pressed(letter) { return direction }
   }
 
   none

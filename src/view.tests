@@ -158,7 +158,7 @@ test "after a win, r replays the same hall and n starts another" {
   player.wait(26)
   expect player.sees("THE GIGGLE LIVES!") and player.sees("as a Proper Fit of the Giggles.")
   (key, seed) = each(("r", u32(7)), ("n", u32(8)))
-  player.press(key)
+  player.press(each(key, key.upper_ascii()))
   expect player.app.game == App.new(seed).game and player.sees("2:36 to go")
 }
 
@@ -191,7 +191,7 @@ test "no keys, waits or window sizes leave the player without a way to quit" (
   set_time_limit(120s)
   var player = Player.new()
   for (choice, beats) in steps {
-    events = player.session.active_events().filter(event => event is not :key(:char('q'), _))
+    events = player.session.active_events().filter(event => event is not :key(:char('q' | 'Q'), _))
     player.session.send_event(events[choice % events.size])
     player.look()
     player.wait(beats % 16)
@@ -337,4 +337,46 @@ test "a label shrinks to its cover, and then to its bar, as the stars come close
 test "a label at the strip's end shows just its cover until all of it fits" {
   expect strip_at(137).ends_with("|30")
   expect strip_at(140).ends_with("|applause 30")
+}
+
+test "with Caps Lock on, L hops, S stifles and P pauses" {
+  var player = Player.following(slow_game, 10)
+  host = player.app.game.host
+  player.press("LS")
+  expect player.app.game.host == host + 1 and player.sees("is holding it in")
+  player.press("P")
+  expect player.sees("PAUSED")
+}
+
+type Scene = title | playing | paused | last_look | closing | too_small
+
+fn Player.at(scene: Scene) -> Player {
+  var player = Player.new()
+  player.wait(10)
+  match scene {
+    :title => player.app = App.new(7)
+    :playing => {}
+    :paused => player.press("p")
+    :last_look => player.wait(65)
+    :closing => {
+      player = Player.at_the_close_of(tall_game)
+      player.press(right)
+    }
+    :too_small => player.resize((40, 10))
+  }
+
+  player.look()
+  player
+}
+
+test "on every screen, a capital does what its small letter does, and Q quits" {
+  set_time_limit(120s)
+  player = Player.at(each(Scene.all))
+  for letter in "abcdefghijklmnopqrstuvwxyz".chars {
+    var small = copy player, capital = copy player
+    small.press("{letter}")
+    capital.press("{letter.upper_ascii()}")
+    expect capital.app == small.app and capital.screen == small.screen
+    expect capital.session.has_quit() == (letter == 'q')
+  }
 }
