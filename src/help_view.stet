@@ -16,6 +16,8 @@ const rules: List<(Text, Text)> = [
   ("", "Stony guests catch nothing, so leave yourself a way back."),
   ("space", "Nudge: burst right now, even from a wheeze. Best on a gaffe (*)."),
   ("s", "Stifle: go silent and skip the burst. Too late, and it's a snort."),
+  ("●●●○", "A nudge or a stifle costs one breath."),
+  ("", "One comes back every two seconds."),
   ("", ""),
   ("══", "Friends catch a burst from each other, like it or not."),
   (`{o_o}`, "Honkers are twice as loud."),
@@ -34,19 +36,19 @@ pub fn draw(edit frame: Frame) {
 
   for index, (face, name, style) in life_cycle {
     x = 7 + index * 12
-    if index > 0 { frame.put(x - 4, 6, "→", palette.faint) }
-    frame.put(x, 6, face, style)
-    frame.put(x, 7, name, style)
+    if index > 0 { frame.put(x - 4, 5, "→", palette.faint) }
+    frame.put(x, 5, face, style)
+    frame.put(x, 6, name, style)
   }
 
   for index, (sign, rule) in rules {
-    frame.put(2, 10 + index, sign, palette.merry)
-    frame.put(11, 10 + index, rule, palette.plain)
+    frame.put(2, 9 + index, sign, palette.merry)
+    frame.put(11, 9 + index, rule, palette.plain)
   }
 
   put_centered(
     edit frame,
-    20,
+    21,
     "Keep two or more going to score. Silences pay best.",
     palette.strong,
   )

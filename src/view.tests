@@ -380,3 +380,11 @@ test "on every screen, a capital does what its small letter does, and Q quits" {
     expect capital.session.has_quit() == (letter == 'q')
   }
 }
+
+test "the instructions explain breath, and still end with the usher and the score" {
+  player = Player.at(each(:title, :paused))
+  expect player.sees("A nudge or a stifle costs one breath.")
+  expect player.sees("One comes back every two seconds.")
+  expect player.sees("He turns a row to stone, and on his third visit clears the hall.")
+  expect player.sees("Keep two or more going to score. Silences pay best.")
+}
