@@ -1,6 +1,6 @@
 // Draws the closing screen: how it ended, and the family tree of every laugh.
-import extra/tui { Frame }
-import ./ceremony { clock, part_at }
+import extra/tui { Frame, Style }
+import ./ceremony { Kind, clock, part_at }
 import ./family { Family }
 import ./game { Game, Outcome }
 import ./hall { Hall }
@@ -55,6 +55,7 @@ pub fn draw(edit frame: Frame, game: Game, family: Family, selected: Size) {
   descendants = member.descendants.with_noun("descendant", "descendants")
   draw_heading(edit frame, frame.rows - 4, "Generation {member.generation + 1}, with {descendants}")
   frame.put(1, frame.rows - 3, origin(game.hall, selected), palette.plain)
+  draw_color_key(edit frame, frame.rows - 2)
 }
 
 // The heights of the map and the close-up, for a tree that's `lanes` tall.
@@ -97,6 +98,14 @@ fn close_up_heading(sides_with_more: Set<Direction>) -> Text {
 fn draw_heading(edit frame: Frame, row: Int, title: Str) {
   frame.put(1, row, "┄".repeat(frame.columns - 2), palette.faint)
   frame.put(1, row, "{title} ", palette.strong)
+}
+
+fn draw_color_key(edit frame: Frame, row: Int) {
+  frame.put(1, row, "Colors show when a laugh began:", palette.faint)
+  for kind in Kind.all {
+    frame.append("  ", palette.plain)
+    frame.append(kind.name, Style { color: palette.color_of(kind) })
+  }
 }
 
 fn epitaph(game: Game, outcome: Outcome) -> Text {

@@ -194,3 +194,18 @@ test "every name is whole in the close-up, or else left out and pointed to by an
         + ['←', '→', '↑', '↓'].filter(way => arrows.has(way)).map(way => " {way}").join("")
   })
 }
+
+test "the key names each kind of part, in the color that its laughs have" {
+  game = bots.game_ending_in(:survived)
+  kind = each(Kind.all)
+  selected = game.hall.laughs.find_where(laugh => part_at(laugh.began).kind == kind)
+    else panic("a whole game has laughs in every kind of part")
+  var frame = Frame.new(each((80, 24), (120, 40)))
+  draw(edit frame, game, Family.new(game.hall.laughs), selected)
+
+  rows = frame.runs()
+  [key] =
+    rows[frame.rows - 2].filter(run => run.text == kind.name) else panic("it isn't in the key")
+  highlights = rows.flat_map(row => row.filter(run => run.style.reverse))
+  expect highlights.map(run => run.style.color) == [key.style.color, key.style.color]
+}
