@@ -1,5 +1,6 @@
 // Draws the audience, and the usher in the aisle beside it.
 import extra/tui { Frame, Style }
+import ./ceremony { part_at }
 import ./game { Game }
 import ./mood { Mood, Stage }
 import ./palette
@@ -87,16 +88,32 @@ fn draw_guest(edit frame: Frame, game: Game, seat: Seat) {
   frame.put(x + (face_width - name.char_count()).floor_div(2), y + 2, name, name_style)
 }
 
+fn usher_face(game: Game) -> (Str, Style) {
+  // He's angry, and red, just while he glares, or is in the aisle and hears too much.
+  claim (result.0 == "[ò_ó]")
+    == (game.usher is :glaring(_, _)
+      or (game.usher.steps() > 0 and game.hall.noise() > part_at(game.now).cover))
+  claim (result.1.color == :red) == (result.0 == "[ò_ó]")
+
+  // He looks asleep only at the door.
+  claim (result.0 == "[u_u]") == (game.usher.steps() == 0)
+
+  match game.usher {
+    :listening(0) => ("[u_u]", palette.plain)
+    :listening(_) if game.hall.noise() <= part_at(game.now).cover => ("[._.]", palette.soft)
+    :listening(_) | :glaring(_, _) => ("[ò_ó]", palette.danger)
+  }
+}
+
 fn draw_usher(edit frame: Frame, game: Game) {
   for y in 0..door { frame.put(aisle + 3, y, "┊", palette.faint) }
   frame.put(aisle + 1, door, "usher", palette.faint)
+  (face, style) = usher_face(game)
   match game.usher {
-    :listening(0) => frame.put(aisle + 1, door - 1, "[u_u]", palette.plain)
-    :listening(steps) =>
-      frame.put(aisle + 1, door - 1 - steps * door / aisle_length, "[ò_ó]", palette.danger)
+    :listening(steps) => frame.put(aisle + 1, door - 1 - steps * door / aisle_length, face, style)
     :glaring(row, _) => {
-      frame.put(aisle + 1, row * seat_height, "SHHH!", palette.danger)
-      frame.put(aisle - 1, row * seat_height + 1, "<<[ò_ó]", palette.danger)
+      frame.put(aisle + 1, row * seat_height, "SHHH!", style)
+      frame.put(aisle - 1, row * seat_height + 1, "<<{face}", style)
     }
   }
 }

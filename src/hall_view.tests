@@ -87,3 +87,17 @@ test "the usher walks up the aisle from the door, and glares along the row that 
   for _ in 0..beats { game.tick() }
   expect Picture.new(game).text_at(71, line, 7) == figure
 }
+
+test "in the aisle, the usher is red just when his next step is forward" (seed: Int) {
+  set_time_limit(120s)
+  _ = bots.watch(each(:careful, :rowdy), seed, game => {
+    :listening(steps) = game.usher else return
+    if steps == 0 or game.outcome() is not none { return }
+
+    var next = copy game
+    next.tick()
+    faces = draw(game).runs().flat_map(row => row.filter(run => run.text.contains("[")))
+    expect faces.map(run => (run.text, run.style.color == :red))
+      == [if next.usher.steps() > steps { ("[ò_ó]", true) } else { ("[._.]", false) }]
+  })
+}

@@ -388,3 +388,14 @@ test "the instructions explain breath, and still end with the usher and the scor
   expect player.sees("He turns a row to stone, and on his third visit clears the hall.")
   expect player.sees("Keep two or more going to score. Silences pay best.")
 }
+
+test "the usher looks milder as soon as the noise is within the cover" {
+  (beat, meter, face) = each(
+    (109, " 24/22", "[ò_ó]"),
+    (111, " 21/22", "[._.]"),
+    (113, " 24/22", "[ò_ó]"),
+    (115, " 22/22", "[._.]"),
+  )
+  player = Player.following(long_game, beat)
+  expect player.sees(meter) and player.sees(face)
+}
