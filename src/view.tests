@@ -19,10 +19,11 @@ fn Player.new() -> Player {
   player
 }
 
-fn Player.look(edit self) {
-  frame = @session.render((edit provider) => with ui.View = edit provider { show(edit @app) })
-  @screen = frame.text()
+fn Player.render(edit self) -> Frame {
+  @session.render((edit provider) => with ui.View = edit provider { show(edit @app) })
 }
+
+fn Player.look(edit self) { @screen = @render().text() }
 
 fn Player.press(edit self, keys: Str) {
   @session.send_keys(keys)
@@ -320,6 +321,23 @@ test "the close-up's heading has an arrow only while the window leaves laughs ou
   expect player.sees("The family tree ┄") and player.sees("Up close ┄")
   player.resize((80, 24))
   for heading in headings { expect player.sees("{heading} ┄") }
+}
+
+test "the selected laugh stays selected and in view through any sizes, even those too small" (
+  sizes: List<(u8, u8)>,
+) {
+  set_time_limit(120s)
+  var player = Player.at_the_close_of(long_game)
+  player.press(right.repeat(12))
+  for (columns, rows) in sizes + [(80, 23), (80, 24)] {
+    player.session.resize((Int(columns), Int(rows)))
+    frame = player.render()
+    highlights = frame.runs().flat_map(row => row.filter(run => run.style.reverse))
+    if columns >= 80 and rows >= 24 {
+      expect highlights.map(run => run.text) == ["•", "Mei"]
+      expect frame.text().lines()[rows - 1].contains("arrows explore")
+    }
+  }
 }
 
 fn strip_at(beat: Int) -> Text {
