@@ -1,9 +1,13 @@
 # Notes
 
 ## Open questions
-None.
+- Should `r` and `n` show the ceremony's card again on tour? They don't: they begin at once, as in a
+  single game, since the ticket's case 6 presses no Space after `r`.
+- Which hall should the fresh tour after the total begin in? It's the funeral's, as the current hall.
 
 ## Rules that must always hold
+These hold in a single game and on tour.
+
 1. Every new giggle has exactly one recorded source, a neighbor who was already giggling. Only the
    giggle that opens the game has none.
 2. A guest who is still recovering can't catch it.
@@ -16,6 +20,8 @@ None.
 7. The close-up never shows part of a name, and the strip never shows part of a word or a number.
 8. The same seed and the same moves at the same beats give the same game and score, from one version
    to the next too.
+9. A dignitary never giggles before losing all their composure, and pays only once in a ceremony.
+10. The tour moves on only from a win, and its total counts each ceremony once.
 
 ## Other rules
 - Time moves in beats of a tenth of a second. It stands still while the window is too small.
@@ -47,4 +53,16 @@ None.
   close-up. Resizing keeps the selected laugh selected and in view.
 - The close-up's heading has an arrow for each side beyond which there are more laughs, in the order
   ← → ↑ ↓. A name that an edge would cut is beyond that edge, and one past a corner is beyond both.
-- Nothing is saved between games.
+- A dignitary is never a honker, and the rest of the party that they displace stay as they were.
+- A burst takes a ♦ only on its first beat of setting off friends, so one that began while the dignitary
+  was stony takes none, and one that's already under way is never the source of a crack.
+- All three ♦ return ten seconds after the latest loss, unless another goes on that very beat.
+- The usher's glare restores the composure of a dignitary who hasn't cracked, and never undoes a crack.
+  Nobody loses a ♦ while stony, or on the beat when he hushes them or the burster.
+- A crack is multiplied by the part in which its laugh begins. Its news names all who cracked on that
+  beat, and takes the place of any other news of that beat.
+- A hop to a dignitary who hasn't cracked is refused for their dignity, even while they're stony.
+- On the map, a `★` takes the place of its laugh's dot or fork. A dignitary's later laughs have none.
+- Only Space leaves a ceremony's card. `t` does nothing during a tour, nor `r` and `n` at its total.
+- The hall after 4294967295 is 0.
+- Nothing is saved when the program ends.
