@@ -1,6 +1,5 @@
 // Scripted players, which keep the game's balance in check and make long games for other tests.
 import random
-import ./ceremony { Beat, part_at }
 import ./game { Game, Outcome }
 import ./mood { Trick }
 import ./seating { Direction, Seating, neighbor }
@@ -91,8 +90,8 @@ fn worth(take game: Game, plan: [Move]) -> (Bool, Int, Int) {
 fn careful_move(game: Game) -> Move {
   hall = game.hall
   giggle = hall.moods[game.host].giggle() else panic("the game is over")
-  soon = Beat.of(game.now + 40) else game.now
-  cover = min(part_at(game.now).cover, part_at(soon).cover)
+  soon = if game.now + 40 < game.ceremony.total_beats() { game.now + 40 } else { game.now }
+  cover = min(game.part().cover, game.ceremony.part_at(soon).cover)
   rising = hall.moods.count(mood => mood is :giggling(other) and other.stage is :quiver | :titter)
   has_room = 4 * (hall.giggler_count() + 1) <= cover
   if game.is_gaffe_open() and hall.noise() + 4 <= cover and giggle.after(:nudge) is not none {

@@ -1,9 +1,8 @@
 // Draws the closing screen: how it ended, and the family tree of every laugh.
 import extra/tui { Frame, Style }
-import ./ceremony { Kind, clock, part_at }
+import ./ceremony { Kind, clock }
 import ./family { Family }
 import ./game { Game, Outcome }
-import ./hall { Hall }
 import ./palette { put_centered }
 import ./seating { Direction }
 import ./tree_view
@@ -43,18 +42,19 @@ pub fn draw(edit frame: Frame, game: Game, family: Family, selected: Size) {
 
   width = frame.columns - 2
   (map_rows, close_up_rows) = share_rows(frame.rows, family.lane_count())
-  map = tree_view.draw(game.hall, family, selected, :map, (width, map_rows))
+  map = tree_view.draw(game.ceremony, game.hall, family, selected, :map, (width, map_rows))
   draw_heading(edit frame, 4, map_heading(map.out_of_view))
   frame.put_frame(1, 5, map.frame)
 
-  close_up = tree_view.draw(game.hall, family, selected, :names, (width, close_up_rows))
+  close_up =
+    tree_view.draw(game.ceremony, game.hall, family, selected, :names, (width, close_up_rows))
   draw_heading(edit frame, 5 + map_rows, close_up_heading(close_up.sides_with_more))
   frame.put_frame(1, 6 + map_rows, close_up.frame)
 
   member = family.members[selected]
   descendants = member.descendants.with_noun("descendant", "descendants")
   draw_heading(edit frame, frame.rows - 4, "Generation {member.generation + 1}, with {descendants}")
-  frame.put(1, frame.rows - 3, origin(game.hall, selected), palette.plain)
+  frame.put(1, frame.rows - 3, origin(game, selected), palette.plain)
   draw_color_key(edit frame, frame.rows - 2)
 }
 
@@ -112,8 +112,9 @@ fn epitaph(game: Game, outcome: Outcome) -> Text {
   match outcome {
     :survived => "It reaches the sandwiches, and is hailed as {rank(game.score)}."
     // The clock stops on the first beat without a giggle, which may belong to the next part.
-    :died_out => "It was last heard during {part_at(game.now - 1).title}. Dignity prevails."
-    :uproar => "The usher cleared the hall during {part_at(game.now).title}."
+    :died_out =>
+      "It was last heard during {game.ceremony.part_at(game.now - 1).title}. Dignity prevails."
+    :uproar => "The usher cleared the hall during {game.part().title}."
   }
 }
 
@@ -130,10 +131,12 @@ fn totals(game: Game, family: Family) -> Text {
   parts.join("  ·  ")
 }
 
-fn origin(hall: Hall, index: Size) -> Text {
+fn origin(game: Game, index: Size) -> Text {
+  hall = game.hall
   laugh = hall.laughs[index]
   name = hall.seating.guests[laugh.seat].name
   source = laugh.source else return "{name} started it all, and still can't say why."
   culprit = hall.seating.guests[hall.laughs[source].seat].name
-  "{name} caught it from {culprit}, {clock(laugh.began)} in, during {part_at(laugh.began).title}."
+  part = game.ceremony.part_at(laugh.began)
+  "{name} caught it from {culprit}, {clock(laugh.began)} in, during {part.title}."
 }

@@ -1,6 +1,6 @@
 import random
 import ./bots { Move }
-import ./hall { Laugh }
+import ./hall { Hall, Laugh }
 
 fn screen(game: Game, family: Family, selected: Size) -> Text {
   var frame = Frame.new((80, 24))
@@ -33,7 +33,8 @@ test "wherever the player gives up, the epitaph names the part that had the last
     }
 
     if abandoned.outcome() is some(outcome) and outcome is not :survived {
-      expect epitaph(abandoned, outcome).contains(" during {part_at(last_sound).title}.")
+      expect epitaph(abandoned, outcome)
+        .contains(" during {game.ceremony.part_at(last_sound).title}.")
     }
   })
 }
@@ -57,7 +58,8 @@ test "each laugh of a whole game is captioned with its own source, generation an
 
     source = laughs[laugh.source else continue]
     expect text.contains("{guests[laugh.seat].name} caught it from {guests[source.seat].name}, ")
-    expect text.contains(", {clock(laugh.began)} in, during {part_at(laugh.began).title}.")
+    part = game.ceremony.part_at(laugh.began)
+    expect text.contains(", {clock(laugh.began)} in, during {part.title}.")
   }
 }
 
@@ -78,7 +80,9 @@ test "the map and the close-up both follow the selected laugh" {
   (family, last) = (Family.new(game.hall.laughs), game.hall.laughs.size - 1)
   (zoom, top) = each((tree_view.Zoom.map, 5), (tree_view.Zoom.names, 13))
   shown = screen(game, family, last).lines()
-  for row, line in tree_view.draw(game.hall, family, last, zoom, (78, 7)).frame.text().lines() {
+  for row, line in tree_view.draw(game.ceremony, game.hall, family, last, zoom, (78, 7)).frame
+      .text()
+      .lines() {
     expect shown[top + row].trim_end() == " {line}".trim_end()
   }
 }
@@ -198,7 +202,7 @@ test "every name is whole in the close-up, or else left out and pointed to by an
 test "the key names each kind of part, in the color that its laughs have" {
   game = bots.game_ending_in(:survived)
   kind = each(Kind.all)
-  selected = game.hall.laughs.find_where(laugh => part_at(laugh.began).kind == kind)
+  selected = game.hall.laughs.find_where(laugh => game.ceremony.part_at(laugh.began).kind == kind)
     else panic("a whole game has laughs in every kind of part")
   var frame = Frame.new(each((80, 24), (120, 40)))
   draw(edit frame, game, Family.new(game.hall.laughs), selected)

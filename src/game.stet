@@ -1,5 +1,5 @@
 // One ceremony, from the first quiver to its outcome. This module knows nothing about the screen.
-import ./ceremony { Beat, beats_per_second, is_funny, part_at, total_beats }
+import ./ceremony { Beat, Ceremony, Part, beats_per_second }
 import ./hall {
   Hall, dates_new_laughs, giggles_end_in_stone, keeps_the_record, records_each_new_giggle,
   recovers_by, sources_were_giggling, spares_the_recovering, spreads_by_bursts,
@@ -32,6 +32,7 @@ pub type News =
   | no_effect(Trick, Seat)
 
 pub type Game {
+  pub readonly ceremony: Ceremony,
   pub readonly hall: Hall,
   pub readonly host: Seat,  // The player is in this guest.
   pub readonly now: Beat = 0,
@@ -42,6 +43,10 @@ pub type Game {
   has_used_gaffe: Bool = false,
   pub readonly news: (News, Beat)? = none,
 }
+  // The clock stays within the ceremony, which never changes.
+  claim @now < @ceremony.total_beats()
+  claim every pub method { @ceremony == old @ceremony }
+
   // The player is in a giggling guest, as long as there is one.
   claim @hall.moods[@host] is :giggling(_) or nobody_giggles(@hall)
 
@@ -86,7 +91,7 @@ pub type Game {
   // The usher comes closer only while the noise is more than the ceremony covers.
   claim every pub method {
     if @usher.steps() > (old @usher).steps() or @visits != old @visits {
-      (old @hall).noise() > part_at(old @now).cover
+      (old @hall).noise() > @ceremony.part_at(old @now).cover
     }
   }
 
@@ -121,9 +126,11 @@ spec fn soonest_calm(feeling: Mood) -> Int {
   }
 }
 
-pub fn Game.new(take plan: Seating) -> Game {
-  Game { hall: Hall.new(plan, first_seat), host: first_seat }
+pub fn Game.new(take plan: Seating, ceremony: Ceremony = :awards) -> Game {
+  Game { ceremony, hall: Hall.new(plan, first_seat), host: first_seat }
 }
+
+pub fn Game.part(self) -> read Part { @ceremony.part_at(@now) }
 
 // Returns none while the game goes on.
 pub fn Game.outcome(self) -> Outcome? {
@@ -131,12 +138,12 @@ pub fn Game.outcome(self) -> Outcome? {
   claim if result == :died_out { nobody_giggles(@hall) }
   claim (result == :uproar) == (@visits >= max_visits)
   claim if result is none or result == :survived {
-    (result == :survived) == (@now == total_beats - 1)
+    (result == :survived) == (@now == @ceremony.total_beats() - 1)
   }
 
   if @visits >= max_visits { return :uproar }
   if @hall.moods[@host] is not :giggling(_) { return :died_out }
-  if @now == total_beats - 1 { :survived } else { none }
+  if @now == @ceremony.total_beats() - 1 { :survived } else { none }
 }
 
 spec fn can_hop(audience: Hall, from: Seat, to: Seat) -> Bool {
@@ -206,7 +213,7 @@ pub fn Game.play_trick(edit self, trick: Trick) {
 
   // The claim above shares `is_gaffe_open` with the code, so this one does without it.
   claim if @score != old @score {
-    is_funny(@now) and not old @has_used_gaffe and @has_used_gaffe
+    @ceremony.is_funny(@now) and not old @has_used_gaffe and @has_used_gaffe
   }
 
   if @outcome() is not none { return }
@@ -215,7 +222,7 @@ pub fn Game.play_trick(edit self, trick: Trick) {
   @breath -= breath_per_trick
   @news = none
   if trick is :nudge and @is_gaffe_open() {
-    bonus = points_per_gaffe * part_at(@now).kind.daring
+    bonus = points_per_gaffe * @part().kind.daring
     @score += bonus
     @breath = full_breath
     @has_used_gaffe = true
@@ -230,19 +237,19 @@ pub fn Game.can_nudge(self) -> Bool {
 }
 
 // True while a nudge that works would be rewarded, which it is once for each gaffe.
-pub fn Game.is_gaffe_open(self) -> Bool { is_funny(@now) and not @has_used_gaffe }
+pub fn Game.is_gaffe_open(self) -> Bool { @ceremony.is_funny(@now) and not @has_used_gaffe }
 
 // Giggling earns points only if it's shared, and only if it isn't overheard.
 fn Game.points_for_this_beat(self) -> Int {
   claim result
-    == if @hall.giggler_count() < 2 or @hall.noise() > part_at(@now).cover {
+    == if @hall.giggler_count() < 2 or @hall.noise() > @part().cover {
       0
     } else {
-      @hall.moods.count(feeling => feeling is :giggling(_)) * part_at(@now).kind.daring
+      @hall.moods.count(feeling => feeling is :giggling(_)) * @part().kind.daring
     }
 
   gigglers = @hall.giggler_count()
-  part = part_at(@now)
+  part = @part()
   if gigglers >= 2 and @hall.noise() <= part.cover { gigglers * part.kind.daring } else { 0 }
 }
 
@@ -255,7 +262,9 @@ pub fn Game.tick(edit self) {
   claim if (old self).outcome() is none { @score == old @score + (old self).points_for_this_beat() }
 
   // A gaffe that has paid stays used until it's over.
-  claim if @now > old @now { @has_used_gaffe == (old @has_used_gaffe and is_funny(@now)) }
+  claim if @now > old @now {
+    @has_used_gaffe == (old @has_used_gaffe and @ceremony.is_funny(@now))
+  }
 
   // Time alone spreads the giggle just as the hall says, around any row that's hushed.
   claim if @now > old @now {
@@ -276,7 +285,7 @@ pub fn Game.tick(edit self) {
 
   // While he listens, too much noise always brings the usher, and otherwise he backs off.
   claim if (old self).outcome() is none and old @usher is :listening(steps) {
-    if (old @hall).noise() > part_at(old @now).cover {
+    if (old @hall).noise() > @ceremony.part_at(old @now).cover {
       @usher is :glaring(_, _) or @usher.steps() > steps
     } else {
       @usher.steps() == max(steps - 1, 0)
@@ -301,13 +310,13 @@ pub fn Game.tick(edit self) {
   @score += @points_for_this_beat()
 
   row = @hall.noisiest_row()
-  has_arrived = @usher.listen(@hall.noise(), part_at(@now).cover, row)
+  has_arrived = @usher.listen(@hall.noise(), @part().cover, row)
   if has_arrived { @visits += 1 }
   if @visits >= max_visits { return }
 
   @now += 1
   @breath = min(@breath + 1, full_breath)
-  if not is_funny(@now) { @has_used_gaffe = false }
+  if not @ceremony.is_funny(@now) { @has_used_gaffe = false }
   @hall.tick(@now, hushed_row: if has_arrived { row } else { none })
   if @hall.moods[@host] is not :giggling(_) and nearest_giggler(@hall, @host) is some(refuge) {
     @host = refuge

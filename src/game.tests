@@ -97,7 +97,7 @@ test "the usher's third visit is an uproar" {
 }
 
 test "a giggle that's alive at the last beat has survived" {
-  var game = Game { ..Game.new(seating_with()), now: total_beats - 20 }
+  var game = Game { ..Game.new(seating_with()), now: Ceremony.awards.total_beats() - 20 }
   game.wait(100)
   game.hop(:left)
   expect game.outcome() == :survived and game.hall.laughs.size == 1

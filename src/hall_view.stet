@@ -1,6 +1,5 @@
 // Draws the audience, and the usher in the aisle beside it.
 import extra/tui { Frame, Style }
-import ./ceremony { part_at }
 import ./game { Game }
 import ./mood { Mood, Stage }
 import ./palette
@@ -92,7 +91,7 @@ fn usher_face(game: Game) -> (Str, Style) {
   // He's angry, and red, just while he glares, or is in the aisle and hears too much.
   claim (result.0 == "[ò_ó]")
     == (game.usher is :glaring(_, _)
-      or (game.usher.steps() > 0 and game.hall.noise() > part_at(game.now).cover))
+      or (game.usher.steps() > 0 and game.hall.noise() > game.part().cover))
   claim (result.1.color == :red) == (result.0 == "[ò_ó]")
 
   // He looks asleep only at the door.
@@ -100,7 +99,7 @@ fn usher_face(game: Game) -> (Str, Style) {
 
   match game.usher {
     :listening(0) => ("[u_u]", palette.plain)
-    :listening(_) if game.hall.noise() <= part_at(game.now).cover => ("[._.]", palette.soft)
+    :listening(_) if game.hall.noise() <= game.part().cover => ("[._.]", palette.soft)
     :listening(_) | :glaring(_, _) => ("[ò_ó]", palette.danger)
   }
 }

@@ -1,6 +1,6 @@
 // Draws a ceremony in progress: the stage, what's ahead, the noise, the hall and the player.
 import extra/tui { Frame, Style }
-import ./ceremony { Beat, Kind, Part, clock, is_funny, part_at, total_beats, words_at }
+import ./ceremony { Beat, Ceremony, Kind, Part, clock }
 import ./closing_view { headline }
 import ./game { Game, News, breath_per_trick, full_breath, max_visits }
 import ./hall_view
@@ -27,12 +27,12 @@ table advice(stage: Stage, was_nudged: Bool) -> Str {
 }
 
 pub fn draw(edit frame: Frame, game: Game) {
-  part = part_at(game.now)
+  part = game.part()
   frame.put(1, 0, " {part.title} ", style_of(part.kind))
-  progress =
-    "Score {game.score.with_commas()}  ×{part.kind.daring}    {clock(total_beats - game.now)} to go"
+  time_left = clock(game.ceremony.total_beats() - game.now)
+  progress = "Score {game.score.with_commas()}  ×{part.kind.daring}    {time_left} to go"
   put_right(edit frame, 0, progress, palette.strong)
-  frame.put(2, 1, words_at(game.now), Style { italic: true })
+  frame.put(2, 1, game.ceremony.words_at(game.now), Style { italic: true })
   if game.is_gaffe_open() {
     frame.append(
       if game.can_nudge() { "  ** Nudge now! **" } else { "  ** A gaffe! **" },
@@ -40,7 +40,7 @@ pub fn draw(edit frame: Frame, game: Game) {
     )
   }
 
-  draw_what_is_ahead(edit frame, 2, game.now)
+  draw_what_is_ahead(edit frame, 2, game.ceremony, game.now)
   draw_noise(edit frame, 3, game)
   frame.put_frame(0, 4, hall_view.draw(game))
   draw_host(edit frame, 21, game)
@@ -61,15 +61,15 @@ fn draw_banner(edit frame: Frame, text: Str) {
 
 // A strip that scrolls to the left, on which each part is labeled with its kind and its cover.
 // Stars mark the gaffes.
-fn draw_what_is_ahead(edit frame: Frame, row: Int, now: Beat) {
+fn draw_what_is_ahead(edit frame: Frame, row: Int, ceremony: Ceremony, now: Beat) {
   frame.put(1, row, "Ahead", palette.faint)
   beats = List
     .filled_by(palette.columns - gauge_column - 1, column => now + column * beats_per_column)
-    .filter_map(beat => Beat.of(beat))
+    .filter(beat => beat < ceremony.total_beats())
   var x = gauge_column
-  for stretch in beats.chunks_by(beat => part_at(beat).title) {
-    part = part_at(stretch[0])
-    marks = stretch.map(beat => if is_funny(beat) { "*" } else { " " }).join("")
+  for stretch in beats.chunks_by(beat => ceremony.part_at(beat).title) {
+    part = ceremony.part_at(stretch[0])
+    marks = stretch.map(beat => if ceremony.is_funny(beat) { "*" } else { " " }).join("")
     frame.put(x, row, marks, style_of(part.kind))
     frame.put(x, row, label(part, room: marks.find_or_end('*')), style_of(part.kind))
     x += stretch.size
@@ -83,7 +83,7 @@ fn label(part: Part, room: Size) -> Text {
 }
 
 fn draw_noise(edit frame: Frame, row: Int, game: Game) {
-  (noise, cover) = (game.hall.noise(), part_at(game.now).cover)
+  (noise, cover) = (game.hall.noise(), game.part().cover)
   frame.put(1, row, "Noise", palette.faint)
   frame.put(gauge_column, row, "█".repeat(min(noise, cover)), palette.safe)
   if noise > cover {

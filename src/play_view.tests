@@ -12,7 +12,7 @@ fn screen(game: Game) -> List<Text> {
 test "throughout a game, the meter shows the noise and the cover that the usher judges by" {
   set_time_limit(120s)
   _ = bots.watch(each(:careful, :rowdy), 0, game => {
-    (noise, cover) = (game.hall.noise(), part_at(game.now).cover)
+    (noise, cover) = (game.hall.noise(), game.part().cover)
     meter = screen(game)[3]
     expect meter.contains(" {noise}/{cover} ") and meter.contains("visits {game.visits}/3")
     expect meter.contains("!") == (noise > cover)
@@ -23,12 +23,14 @@ test "throughout a game, the meter shows the noise and the cover that the usher 
 test "throughout a game, the strip shows where each part and gaffe will come" {
   set_time_limit(120s)
   _ = bots.watch(:careful, 0, game => {
+    ceremony = game.ceremony
     strip = screen(game)[2].trim_prefix(" Ahead ").pad_end(72)
     for column in 1..72 {
-      beat = Beat.of(game.now + 3 * column) else break
-      part = part_at(beat)
-      expect (strip[column] == '*') == is_funny(beat)
-      expect (strip[column] == '|') == (part.title != part_at(beat - 3).title)
+      beat = game.now + 3 * column
+      if beat >= ceremony.total_beats() { break }
+      part = ceremony.part_at(beat)
+      expect (strip[column] == '*') == ceremony.is_funny(beat)
+      expect (strip[column] == '|') == (part.title != ceremony.part_at(beat - 3).title)
       whole = "|{part.kind.name} {part.cover}"
       if strip[column] == '|' and column + whole.size <= 72 {
         expect strip[column..].starts_with(whole)
@@ -39,21 +41,23 @@ test "throughout a game, the strip shows where each part and gaffe will come" {
 
 test "at every beat, each label is the longest that fits whole, and the strip has no other text" {
   set_time_limit(120s)
-  for now in 0..total_beats {
+  ceremony = each(Ceremony.all)
+  for now in 0..ceremony.total_beats() {
     var frame = Frame.new((80, 1))
-    draw_what_is_ahead(edit frame, 0, now)
+    draw_what_is_ahead(edit frame, 0, ceremony, now)
     runs = frame.runs()[0].filter(run => run.style.reverse)
     strip = runs.map(run => run.text).join("")
     colors = runs.flat_map(run => List.filled(run.text.size, run.style.color))
     expect frame.text().trim_end() == " Ahead {strip}".trim_end()
-    expect strip.size == min(72, (total_beats - now).ceil_div(3))
+    expect strip.size == min(72, (ceremony.total_beats() - now).ceil_div(3))
 
     for column, mark in strip.bytes {
       beat = now + 3 * column
-      part = part_at(beat)
-      is_first = column == 0 or part != part_at(beat - 3)
+      part = ceremony.part_at(beat)
+      is_first = column == 0 or part != ceremony.part_at(beat - 3)
       expect colors[column] == palette.color_of(part.kind)
-      expect (mark == '*') == is_funny(beat) and (mark == '|') == (is_first and not is_funny(beat))
+      expect (mark == '*') == ceremony.is_funny(beat)
+        and (mark == '|') == (is_first and not ceremony.is_funny(beat))
 
       rest = strip[column + 1..].cut('|').0.cut('*').0
       if mark == '*' { expect rest.is_blank() }
@@ -229,8 +233,8 @@ test "the meter is green as far as the cover, and red beyond it" {
 test "the strip has a color for each kind of part" {
   game = bots.watch(:careful, 0, seen => {
     // The strip begins with the current part's label, unless a gaffe's stars cover it.
-    color = style_at(seen, 2, if is_funny(seen.now) { "*" } else { "|" })?.color
-    match part_at(seen.now).kind {
+    color = style_at(seen, 2, if seen.ceremony.is_funny(seen.now) { "*" } else { "|" })?.color
+    match seen.part().kind {
       :applause => expect color == :green
       :music => expect color == :cyan
       :speech => expect color == :yellow

@@ -1,6 +1,6 @@
 // Draws the family tree, either with names or as a map that has one column for each generation.
 import extra/tui { Frame, Style }
-import ./ceremony { part_at }
+import ./ceremony { Ceremony }
 import ./family { Family, Member }
 import ./hall { Hall }
 import ./palette
@@ -17,7 +17,14 @@ pub data Excerpt { frame: Frame, out_of_view: Size, sides_with_more: Set<Directi
 
 // Draws as much of the tree as fits in `size`, around the selected laugh. Each laugh has the color
 // of the part in which it began, and the selected one's ancestors are bold.
-pub fn draw(hall: Hall, family: Family, selected: Size, zoom: Zoom, size: (Int, Int)) -> Excerpt {
+pub fn draw(
+  ceremony: Ceremony,
+  hall: Hall,
+  family: Family,
+  selected: Size,
+  zoom: Zoom,
+  size: (Int, Int),
+) -> Excerpt {
   var frame = Frame.new(size), out_of_view = 0, sides_with_more = Set<Direction>()
   focus = family.members[selected]
   left =
@@ -27,7 +34,8 @@ pub fn draw(hall: Hall, family: Family, selected: Size, zoom: Zoom, size: (Int, 
   for index, member in family.members {
     laugh = hall.laughs[index]
     (x, y) = (member.generation * zoom.width - left, member.lane - top)
-    style = Style { color: palette.color_of(part_at(laugh.began).kind), bold: ancestry.has(index) }
+    kind = ceremony.part_at(laugh.began).kind
+    style = Style { color: palette.color_of(kind), bold: ancestry.has(index) }
     if not member.children.is_empty() { frame.put(x, y, "─".repeat(zoom.width), style) }
     draw_fork(edit frame, family, member, x + zoom.fork, top, style)
     if zoom is :names and member.parent is not none { frame.put(x - 1, y, "─", style) }

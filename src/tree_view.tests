@@ -6,7 +6,7 @@ import ./seating { Direction, neighbor, seat_count }
 fn picture(hall: Hall, zoom: Zoom) -> List<Text> {
   family = Family.new(hall.laughs)
   size = (family.generation_count() * zoom.width, family.lane_count())
-  draw(hall, family, hall.laughs.size - 1, zoom, size).frame
+  draw(:awards, hall, family, hall.laughs.size - 1, zoom, size).frame
     .text()
     .lines()
     .map(line => Text(line.trim_end()))
@@ -105,7 +105,9 @@ test "a name has the color of the part in which it began, and the selected line 
   // The procession's music gives way to a speech at beat 120.
   var hall = Hall.new(seating_with(), 24)
   expect hall.play_trick(24, :nudge) and hall.pass(24, 23, 119) and hall.pass(24, 25, 120)
-  runs = draw(hall, Family.new(hall.laughs), 2, :names, (16, 2)).frame.runs().flat_map(row => row)
+  runs = draw(:awards, hall, Family.new(hall.laughs), 2, :names, (16, 2)).frame
+    .runs()
+    .flat_map(row => row)
   (name, style) = each(
     ("G24", Style { color: :cyan, bold: true }),
     ("G23", Style { color: :cyan }),
@@ -118,7 +120,7 @@ test "the selected laugh is always in view" {
   hall = bots.play(:careful, 0).hall
   family = Family.new(hall.laughs)
   for index, laugh in hall.laughs {
-    runs = draw(hall, family, index, :names, (30, 2)).frame
+    runs = draw(:awards, hall, family, index, :names, (30, 2)).frame
       .runs()
       .flat_map(row => row.filter(run => run.style.reverse))
     expect runs.map(run => run.text) == [hall.seating.guests[laugh.seat].name]

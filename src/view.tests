@@ -1,6 +1,6 @@
 // A Session runs the view with no terminal.
 import ./bots
-import ./ceremony { part_at }
+import ./ceremony { Ceremony }
 import ./fixtures { seating_with }
 import ./game { Game, Outcome }
 
@@ -120,8 +120,9 @@ test "each ending is announced as itself, in the hall and on the closing screen"
   now = player.app.game.now
   epitaph = match outcome {
     :survived => "It reaches the sandwiches"
-    :died_out => "It was last heard during {part_at(now - 1).title}. Dignity prevails."
-    :uproar => "The usher cleared the hall during {part_at(now).title}."
+    :died_out =>
+      "It was last heard during {Ceremony.awards.part_at(now - 1).title}. Dignity prevails."
+    :uproar => "The usher cleared the hall during {Ceremony.awards.part_at(now).title}."
   }
 
   player.wait(25)
