@@ -1,5 +1,5 @@
 // Each ceremony's program: what's said on stage, and how much noise each part covers.
-part awards
+part awards, wedding, funeral
 
 // The game counts all of its time in beats.
 pub const beat_length = 100ms
@@ -24,10 +24,15 @@ fn line(text: Str) -> Line { Line { text } }
 
 fn gaffe(text: Str) -> Line { Line { text, is_gaffe: true } }
 
-pub type Ceremony = awards
+// These are in the order of the tour.
+pub table Ceremony | title: Str                                   | occasion: Str {
+  awards           | "The 94th Awards for Excellence in Drainage" | "award ceremony"
+  wedding          | "Gerald's Wedding"                           | "wedding"
+  funeral          | "The President's Funeral"                    | "funeral"
+}
 
 // The programs are in the order of Ceremony's cases.
-const programs: List<List<Part>> = [awards_program]
+const programs: List<List<Part>> = [awards_program, wedding_program, funeral_program]
 
 // Each line of each program, with the position of its part.
 const scripts: List<List<(Int, Line)>> = programs.map(parts => flatten(parts))

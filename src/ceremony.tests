@@ -29,3 +29,37 @@ test "the more daring a part is, the less it covers" {
 test "every line fits on the screen" {
   expect scripts[Int(each(Ceremony.all))].all(((_, spoken)) => spoken.text.size <= 76)
 }
+
+fn outline(ceremony: Ceremony) -> Text {
+  programs[Int(ceremony)].map(part => "{part.kind.name} {part.cover}×{part.lines.size}").join(", ")
+}
+
+test "the wedding and the funeral have the parts that the owner asked for" {
+  expect outline(:wedding)
+    == "music 20×3, speech 12×4, silence 6×2, music 18×3, speech 10×4, silence 5×3, "
+      + "applause 30×2, speech 9×4, silence 4×3, applause 36×2"
+  expect outline(:funeral)
+    == "music 16×3, speech 10×4, silence 5×3, music 18×3, speech 8×5, silence 4×3, "
+      + "music 16×3, speech 7×4, silence 3×4, music 24×2"
+  expect clock(Ceremony.wedding.total_beats()) == "2:00"
+  expect clock(Ceremony.funeral.total_beats()) == "2:16"
+}
+
+test "their gaffes are the second line of each speech and silence" {
+  for part in programs[Int(each(Ceremony.wedding, Ceremony.funeral))] {
+    for index, spoken in part.lines {
+      expect spoken.is_gaffe == (index == 1 and part.kind is :speech | :silence)
+    }
+  }
+}
+
+test "a gaffe leaves room on its line for the call to nudge" {
+  for (_, spoken) in scripts[Int(each(Ceremony.all))] {
+    if spoken.is_gaffe { expect "  {spoken.text}  ** Nudge now! **".size <= 80 }
+  }
+}
+
+test "no two parts share a title, which is how the strip tells them apart" {
+  titles = programs.flat_map(parts => parts.map(part => part.title))
+  expect Set.of(titles).size == titles.size
+}

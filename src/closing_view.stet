@@ -1,6 +1,6 @@
 // Draws the closing screen: how it ended, and the family tree of every laugh.
 import extra/tui { Frame, Style }
-import ./ceremony { Kind, clock }
+import ./ceremony { Ceremony, Kind, clock }
 import ./family { Family }
 import ./game { Game, Outcome }
 import ./palette { put_centered }
@@ -108,13 +108,20 @@ fn draw_color_key(edit frame: Frame, row: Int) {
   }
 }
 
+// The start of a survivor's epitaph, the end of a dead giggle's and the start of an uproar's.
+table closing_words(ceremony: Ceremony) -> (Str, Str, Str) {
+  :awards  => ("reaches the sandwiches, and is hailed", "Dignity prevails.", "cleared the hall")
+  :wedding => ("catches the bouquet, and is toasted", "It now holds its peace.", "stopped the wedding")
+  :funeral => ("gets to the ham, and is remembered", "No flowers, please.", "evicted the living")
+}
+
 fn epitaph(game: Game, outcome: Outcome) -> Text {
+  (triumph, lament, disgrace) = closing_words(game.ceremony)
   match outcome {
-    :survived => "It reaches the sandwiches, and is hailed as {rank(game.score)}."
+    :survived => "It {triumph} as {rank(game.score)}."
     // The clock stops on the first beat without a giggle, which may belong to the next part.
-    :died_out =>
-      "It was last heard during {game.ceremony.part_at(game.now - 1).title}. Dignity prevails."
-    :uproar => "The usher cleared the hall during {game.part().title}."
+    :died_out => "It was last heard during {game.ceremony.part_at(game.now - 1).title}. {lament}"
+    :uproar => "The usher {disgrace} during {game.part().title}."
   }
 }
 

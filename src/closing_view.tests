@@ -1,5 +1,6 @@
 import random
 import ./bots { Move }
+import ./fixtures { seating_with }
 import ./hall { Hall, Laugh }
 
 fn screen(game: Game, family: Family, selected: Size) -> Text {
@@ -212,4 +213,34 @@ test "the key names each kind of part, in the color that its laughs have" {
     rows[frame.rows - 2].filter(run => run.text == kind.name) else panic("it isn't in the key")
   highlights = rows.flat_map(row => row.filter(run => run.style.reverse))
   expect highlights.map(run => run.style.color) == [key.style.color, key.style.color]
+}
+
+test "each ceremony has closing words of its own" {
+  var game = Game.new(seating_with(), each(Ceremony.wedding, Ceremony.funeral))
+  game.tick()
+  expect Outcome.all.map(outcome => epitaph(game, outcome))
+    == if game.ceremony is :wedding {
+      [
+        "It catches the bouquet, and is toasted as a Faint Smirk.",
+        "It was last heard during The Bridal March. It now holds its peace.",
+        "The usher stopped the wedding during The Bridal March.",
+      ]
+    } else {
+      [
+        "It gets to the ham, and is remembered as a Faint Smirk.",
+        "It was last heard during The Dead March. No flowers, please.",
+        "The usher evicted the living during The Dead March.",
+      ]
+    }
+}
+
+test "the closing words fit on the screen, with any rank and in any part" {
+  ceremony = each(Ceremony.all)
+  (triumph, lament, disgrace) = closing_words(ceremony)
+  expect "It {triumph} as {rank(each(0, 10_000, 13_000, 16_000))}.".size <= 78
+  for beat in 0..ceremony.total_beats() by 40 {
+    title = ceremony.part_at(beat).title
+    expect "It was last heard during {title}. {lament}".size <= 78
+    expect "The usher {disgrace} during {title}.".size <= 78
+  }
 }

@@ -187,3 +187,12 @@ test "a gaffe that has paid stays used for as long as it hangs in the air" {
   game.wait(each(0..=20))
   expect not game.is_gaffe_open()
 }
+
+test "each ceremony ends when its own program does" {
+  (ceremony, last_beat) =
+    each((Ceremony.awards, 1559), (Ceremony.wedding, 1199), (Ceremony.funeral, 1359))
+  var game = Game { ..Game.new(seating_with(), ceremony), now: last_beat - 1 }
+  expect game.outcome() is none
+  game.wait(5)
+  expect game.outcome() == :survived and game.now == last_beat
+}
