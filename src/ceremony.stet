@@ -1,6 +1,8 @@
 // Each ceremony's program: what's said on stage, and how much noise each part covers.
 part awards, wedding, funeral
 
+import ./seating { Dignitary }
+
 // The game counts all of its time in beats.
 pub const beat_length = 100ms
 pub const beats_per_second = 10
@@ -29,6 +31,22 @@ pub table Ceremony | title: Str                                   | occasion: St
   awards           | "The 94th Awards for Excellence in Drainage" | "award ceremony"
   wedding          | "Gerald's Wedding"                           | "wedding"
   funeral          | "The President's Funeral"                    | "funeral"
+}
+
+// They attend only on tour.
+pub fn Ceremony.dignitaries(self) -> List<Dignitary> {
+  match self {
+    :awards => [Dignitary { name: "Mayor", row: 1, place: 7 }]
+    :wedding => [
+      Dignitary { name: "Vicar", row: 1, place: 3 },
+      Dignitary { name: "Aunt", row: 5, place: 8 },
+    ]
+    :funeral => [
+      Dignitary { name: "Widow", row: 1, place: 5 },
+      Dignitary { name: "Judge", row: 3, place: 10 },
+      Dignitary { name: "Duke", row: 5, place: 2 },
+    ]
+  }
 }
 
 // The programs are in the order of Ceremony's cases.

@@ -141,9 +141,9 @@ fn totals(game: Game, family: Family) -> Text {
 fn origin(game: Game, index: Size) -> Text {
   hall = game.hall
   laugh = hall.laughs[index]
-  name = hall.seating.guests[laugh.seat].name
+  name = hall.seating.guests[laugh.seat].subject()
   source = laugh.source else return "{name} started it all, and still can't say why."
-  culprit = hall.seating.guests[hall.laughs[source].seat].name
+  culprit = hall.seating.guests[hall.laughs[source].seat].mention()
   part = game.ceremony.part_at(laugh.began)
   "{name} caught it from {culprit}, {clock(laugh.began)} in, during {part.title}."
 }

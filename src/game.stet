@@ -130,6 +130,11 @@ pub fn Game.new(take plan: Seating, ceremony: Ceremony = :awards) -> Game {
   Game { ceremony, hall: Hall.new(plan, first_seat), host: first_seat }
 }
 
+pub fn Game.on_tour(take plan: Seating, ceremony: Ceremony) -> Game {
+  for dignitary in ceremony.dignitaries() { plan.make_way_for(dignitary) }
+  Game.new(plan, ceremony)
+}
+
 pub fn Game.part(self) -> read Part { @ceremony.part_at(@now) }
 
 // Returns none while the game goes on.

@@ -196,3 +196,20 @@ test "each ceremony ends when its own program does" {
   game.wait(5)
   expect game.outcome() == :survived and game.now == last_beat
 }
+
+test "on tour, dignitaries take their seats, and everyone else stays as they were" (seed: Int) {
+  ceremony = each(Ceremony.all)
+  plan = Seating.new(seed)
+  var newcomers = List<(Int, Text)>()
+  for seat, guest in Game.on_tour(plan, ceremony).hall.seating.guests {
+    if guest == plan.guests[seat] { continue }
+    expect guest.is_dignitary and not guest.is_honker
+    newcomers.push((seat, guest.name))
+  }
+
+  match ceremony {
+    :awards => expect newcomers == [(6, "Mayor")]
+    :wedding => expect newcomers == [(2, "Vicar"), (47, "Aunt")]
+    :funeral => expect newcomers == [(4, "Widow"), (29, "Judge"), (41, "Duke")]
+  }
+}

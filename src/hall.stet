@@ -125,13 +125,17 @@ spec fn loudness(mood: Mood) -> Int {
 }
 
 pub fn Hall.noise_at(self, seat: Seat) -> Int {
-  claim result == loudness(@moods[seat]) * if @seating.guests[seat].is_honker { 2 } else { 1 }
+  spec who = @seating.guests[seat]
+  claim result
+    == loudness(@moods[seat]) * if who.is_dignitary { 3 } else if who.is_honker { 2 } else { 1 }
 
   // The player is never blamed for a guest who isn't giggling, or who is holding it in.
   claim (result != 0) == (@moods[seat] is :giggling(heard) and heard.stage is not :held)
 
   :giggling(giggle) = @moods[seat] else return 0
-  if @seating.guests[seat].is_honker { 2 * giggle.stage.noise } else { giggle.stage.noise }
+  guest = @seating.guests[seat]
+  if guest.is_dignitary { return 3 * giggle.stage.noise }
+  if guest.is_honker { 2 * giggle.stage.noise } else { giggle.stage.noise }
 }
 
 pub fn Hall.noise(self) -> Int {
@@ -208,6 +212,8 @@ spec fn sets_off(audience: Hall, from: Seat, to: Seat, hushed_row: Int?) -> Bool
     and audience.moods[to] is :calm
     and distance(from, to) == 1
     and audience.seating.guests[from].party == audience.seating.guests[to].party
+    and not audience.seating.guests[from].is_dignitary
+    and not audience.seating.guests[to].is_dignitary
     and hushed_row != row_of(from)
     and hushed_row != row_of(to)
 }

@@ -79,7 +79,14 @@ fn draw_guest(edit frame: Frame, game: Game, seat: Seat) {
   frame.put(x + 3, y, if is_honking { "HONK" } else { sound }, style)
 
   is_host = seat == game.host
-  face = if guest.is_honker { "\{{features}}" } else { "({features})" }
+  face = if guest.is_dignitary {
+    "<{features}>"
+  } else if guest.is_honker {
+    "\{{features}}"
+  } else {
+    "({features})"
+  }
+
   frame.put(x, y + 1, face, Style { ..style, reverse: is_host })
 
   name = if is_host { "»{guest.name}«" } else { guest.name }

@@ -101,3 +101,8 @@ test "in the aisle, the usher is red just when his next step is forward" (seed: 
       == [if next.usher.steps() > steps { ("[ò_ó]", true) } else { ("[._.]", false) }]
   })
 }
+
+test "a dignitary has a face of their own" {
+  picture = Picture.new(Game.on_tour(seating_with(honkers: [6]), :awards))
+  expect picture.near(6, 0, 0, 5) == "<o_o>" and picture.near(6, 0, 1, 5) == "Mayor"
+}

@@ -108,7 +108,7 @@ fn draw_host(edit frame: Frame, row: Int, game: Game) {
   frame.put(
     12,
     row,
-    "{game.hall.seating.guests[game.host].name} {advice(giggle.stage, giggle.was_nudged)}",
+    "{game.hall.seating.guests[game.host].subject()} {advice(giggle.stage, giggle.was_nudged)}",
     palette.plain,
   )
 }
@@ -122,14 +122,14 @@ fn draw_breath(edit frame: Frame, row: Int, breath: Size) {
 fn report(game: Game, news: News) -> Text {
   guests = game.hall.seating.guests
   match news {
-    :caught(seat) => "{guests[seat].name} has caught it."
-    :bounced_off(seat) => "{guests[seat].name} is stony, and can't catch it yet."
-    :too_faint(seat) => "{guests[seat].name}'s giggle is too faint to catch."
-    :carried_on(seat) => "You live on in {guests[seat].name}."
+    :caught(seat) => "{guests[seat].subject()} has caught it."
+    :bounced_off(seat) => "{guests[seat].subject()} is stony, and can't catch it yet."
+    :too_faint(seat) => "{guests[seat].subject()}'s giggle is too faint to catch."
+    :carried_on(seat) => "You live on in {guests[seat].mention()}."
     :hushed(row) => "The usher glares along row {row + 1}, and it turns to stone."
     :well_timed(points) => "Perfect timing! +{points}, and you have all your breath back."
     :out_of_breath => "You're out of breath."
-    :no_effect(:nudge, seat) => "{guests[seat].name} can't be nudged any further."
-    :no_effect(:stifle, seat) => "{guests[seat].name} has nothing left to stifle."
+    :no_effect(:nudge, seat) => "{guests[seat].subject()} can't be nudged any further."
+    :no_effect(:stifle, seat) => "{guests[seat].subject()} has nothing left to stifle."
   }
 }

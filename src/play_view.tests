@@ -256,3 +256,9 @@ test "the player's face is highlighted, a calm one is plain and a stony one is d
   expect style_at(game, 11, "(-_-)") == Style { dim: true }
   expect style_at(game, 11, "(>o<)") == Style { color: :magenta, bold: true, reverse: true }
 }
+
+test "the news gives a dignitary their article" {
+  game = Game.on_tour(seating_with(), :awards)
+  expect report(game, :caught(6)) == "The Mayor has caught it."
+  expect report(game, :carried_on(6)) == "You live on in the Mayor."
+}

@@ -9,6 +9,7 @@ pub const seat_count = row_count * row_size
 const max_party_size = 4
 const friendship_chance = 0.4
 const honker_count = 7
+const no_party = -1
 
 const names = """
   Ada Agnes Amir Basil Bea Boris Cecil Chidi Cleo Cyril Dev Dot Edna Elif Enid Felix Fern Gus Hana
@@ -82,9 +83,22 @@ pub fn neighbor(seat: Seat, direction: Direction) -> Seat? {
 
 pub data Guest {
   name: Text,
-  party: Int,               // Guests who came together have the same number.
-  is_honker: Bool = false,  // A honker's laugh is twice as loud.
+  party: Int,                  // Guests who came together have the same number.
+  is_honker: Bool = false,     // A honker's laugh is twice as loud.
+  is_dignitary: Bool = false,  // A dignitary's is three times as loud, and they have no friends.
 }
+
+// What to call a guest within a sentence, and at its start.
+pub fn Guest.mention(self) -> Text {
+  if @is_dignitary { "the {@name}" } else { @name }
+}
+
+pub fn Guest.subject(self) -> Text {
+  if @is_dignitary { "The {@name}" } else { @name }
+}
+
+// The row counts from the front and the place from the left, and both start at 1.
+pub data Dignitary { name: Text, row: Int, place: Int }
 
 pub data Seating { guests: List<Guest> } where guests.size == seat_count
 
@@ -107,9 +121,18 @@ pub fn Seating.new(seed: Int) -> Seating {
   seating
 }
 
+// The dignitary replaces that seat's guest, and everyone else stays as they were.
+pub fn Seating.make_way_for(edit self, dignitary: Dignitary) {
+  seat = (dignitary.row - 1) * row_size + dignitary.place - 1
+  @guests[seat] = Guest { name: dignitary.name, party: no_party, is_dignitary: true }
+}
+
 // Friends are neighbors who came in the same party.
 pub fn Seating.are_friends(self, a: Seat, b: Seat) -> Bool {
-  distance(a, b) == 1 and @guests[a].party == @guests[b].party
+  distance(a, b) == 1
+    and @guests[a].party == @guests[b].party
+    and not @guests[a].is_dignitary
+    and not @guests[b].is_dignitary
 }
 
 fn Seating.join_parties_if_small(edit self, a: Seat, b: Seat) {

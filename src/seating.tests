@@ -31,3 +31,12 @@ test "a party is small, and each of its guests sits beside a friend" (seed: Int)
     expect size <= 4 and has_friend == (size > 1)
   }
 }
+
+test "in hall 5 the Mayor takes Percy's seat, which leaves Zora without a friend" {
+  var seating = Seating.new(5)
+  expect seating.guests[6].name == "Percy" and seating.are_friends(6, 7)
+  seating.make_way_for(Dignitary { name: "Mayor", row: 1, place: 7 })
+  seats: List<Seat> = [5, 6, 7, 16]
+  expect seats.map(seat => seating.guests[seat].name) == ["Gus", "Mayor", "Zora", "Nigel"]
+  expect not seating.are_friends(each(6, 7), each(0..seat_count))
+}
