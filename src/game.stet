@@ -1,8 +1,9 @@
 // One ceremony, from the first quiver to its outcome. This module knows nothing about the screen.
 import ./ceremony { Beat, Ceremony, Part, beats_per_second }
 import ./hall {
-  Hall, dates_new_laughs, giggles_end_in_stone, keeps_the_record, records_each_new_giggle,
-  recovers_by, sources_were_giggling, spares_the_recovering, spreads_by_bursts,
+  Hall, cracks_are_final, dates_new_laughs, giggles_end_in_stone, keeps_the_record,
+  records_each_new_giggle, recovers_by, sources_were_giggling, spares_the_recovering,
+  spreads_by_bursts, wears_down_dignitaries,
 }
 import ./mood { Mood, Trick, longest_remaining, recovery_time }
 import ./seating { Direction, Seat, Seating, distance, neighbor, row_of, seat_count }
@@ -24,6 +25,7 @@ pub type Outcome = survived | died_out | uproar
 pub type News =
   | caught(Seat)
   | bounced_off(Seat)
+  | too_dignified(Seat)
   | too_faint(Seat)
   | carried_on(Seat)
   | hushed(row: Int)
@@ -83,6 +85,7 @@ pub type Game {
   claim every pub method { records_each_new_giggle(old @hall, @hall) }
   claim every pub method { spares_the_recovering(old @hall, @hall) }
   claim every pub method { giggles_end_in_stone(old @hall, @hall) }
+  claim every pub method { cracks_are_final(old @hall, @hall) }
 
   // The record and the recoveries both keep the ceremony's time, so no key can hurry a recovery.
   claim every pub method { dates_new_laughs(old @hall, @hall, @now) }
@@ -152,6 +155,7 @@ pub fn Game.outcome(self) -> Outcome? {
 }
 
 spec fn can_hop(audience: Hall, from: Seat, to: Seat) -> Bool {
+  if audience.composures[to] is not none { return false }
   match audience.moods[to] {
     :giggling(_) => true
     :stony(_) => false
@@ -163,6 +167,7 @@ spec fn can_hop(audience: Hall, from: Seat, to: Seat) -> Bool {
 pub fn Game.hop(edit self, direction: Direction) {
   // A hop takes no time and no breath, earns nothing and doesn't move the usher.
   claim identical(self, Game { ..old self, hall: @hall, host: @host, news: @news })
+  claim @hall.composures == (old @hall).composures
 
   // It reaches the neighbor whenever the rules allow, and changes nobody else.
   claim @host
@@ -181,6 +186,7 @@ pub fn Game.hop(edit self, direction: Direction) {
 
   if @outcome() is not none { return }
   target = neighbor(@host, direction) else return
+  if @hall.composures[target] is not none { return @tell(:too_dignified(target)) }
   match @hall.moods[target] {
     :giggling(_) => @host = target
     :stony(_) => @tell(:bounced_off(target))
@@ -196,6 +202,7 @@ pub fn Game.hop(edit self, direction: Direction) {
 // Nudges or stifles the host. A trick that has no effect costs no breath.
 pub fn Game.play_trick(edit self, trick: Trick) {
   claim @now == old @now and @usher == old @usher and @host == old @host
+  claim @hall.composures == (old @hall).composures
   claim every seat in 0..seat_count {
     seat == @host or @hall.moods[seat] == (old @hall).moods[seat]
   }
@@ -273,11 +280,11 @@ pub fn Game.tick(edit self) {
 
   // Time alone spreads the giggle just as the hall says, around any row that's hushed.
   claim if @now > old @now {
-    spreads_by_bursts(
-      old @hall,
-      @hall,
-      if @visits > old @visits { (old @hall).noisiest_row() } else { none },
-    )
+    hushed_row = if @visits > old @visits { some((old @hall).noisiest_row()) } else { none }
+    spreads_by_bursts(old @hall, @hall, hushed_row)
+      and wears_down_dignitaries(old @hall, @hall, hushed_row)
+  } else {
+    @hall.composures == (old @hall).composures
   }
 
   // The player ends up in the giggler who is nearest, which is their own guest while that one
@@ -338,6 +345,7 @@ pub fn Game.is_still_true(self, news: News) -> Bool {
   match news {
     :caught(_) | :hushed(_) | :well_timed(_) => true
     :bounced_off(seat) => @hall.moods[seat] is :stony(_)
+    :too_dignified(seat) => @hall.composures[seat] is not none
     :too_faint(seat) => @hall.moods[seat] is :giggling(giggle) and not giggle.stage.is_catching
     :carried_on(seat) => seat == @host
     :out_of_breath => @breath < breath_per_trick

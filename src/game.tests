@@ -213,3 +213,10 @@ test "on tour, dignitaries take their seats, and everyone else stays as they wer
     :funeral => expect newcomers == [(4, "Widow"), (29, "Judge"), (41, "Duke")]
   }
 }
+
+test "a hop to a dignitary is refused, and the reason holds until they crack" {
+  var game = Game.new(seating_with(dignitaries: [25]))
+  game.dash([:right])
+  expect game.host == 24 and game.news?.0 == :too_dignified(25)
+  expect game.is_still_true(:too_dignified(25)) and not game.is_still_true(:too_dignified(23))
+}

@@ -1,5 +1,6 @@
 // The audience: everyone's mood, and the record of who caught the giggle from whom.
 import ./ceremony { Beat }
+import ./composure { Composure }
 import ./mood { Giggle, Mood, Trick, recovery_time }
 import ./seating { Direction, Seat, Seating, distance, neighbor, row_count, row_of, seat_count }
 
@@ -9,6 +10,7 @@ pub data Laugh { seat: Seat, began: Beat, source: Size? }
 pub type Hall {
   pub readonly seating: Seating,
   pub readonly moods: [Mood; seat_count],
+  pub readonly composures: [Composure?; seat_count],  // of the dignitaries who haven't cracked
   pub readonly laughs: List<Laugh>,
 }
   // The record is one tree: each laugh but the first has a source, which is an earlier laugh.
@@ -29,6 +31,15 @@ pub type Hall {
     if @moods[seat] is :stony(left) { 1 <= left <= recovery_time }
   }
 
+  // Only a dignitary has composure, and while they have any they've never giggled.
+  claim every seat in 0..seat_count {
+    if @composures[seat] is some(composure) {
+      @seating.guests[seat].is_dignitary and 1 <= composure.left <= 3
+    }
+  }
+  claim every laugh in @laughs { @composures[laugh.seat] is none }
+
+  claim every method { cracks_are_final(old self, self) }
   claim every method { @seating == old @seating }
   claim every method { keeps_the_record(old self, self) }
   claim every method { sources_were_giggling(old self, self) }
@@ -104,10 +115,28 @@ pub spec fn giggles_end_in_stone(was: Hall, now: Hall) -> Bool {
   }
 }
 
+pub spec fn cracks_are_final(was: Hall, now: Hall) -> Bool {
+  every seat in 0..seat_count {
+    if was.composures[seat] is none { now.composures[seat] is none }
+  }
+}
+
 pub fn Hall.new(take seating: Seating, first: Seat) -> Hall {
+  require not seating.guests[first].is_dignitary
+
+  // Every dignitary begins with all three.
+  claim every seat in 0..seat_count {
+    if seating.guests[seat].is_dignitary { result.composures[seat]?.left == 3 }
+  }
+
+  var composures: [Composure?; seat_count] = [none; seat_count]
+  for seat in 0..seat_count {
+    if seating.guests[seat].is_dignitary { composures[seat] = Composure {} }
+  }
+
   var moods = [Mood.calm; seat_count]
   moods[first] = :giggling(Giggle.new(0))
-  Hall { seating, moods, laughs: [Laugh { seat: first, began: 0, source: none }] }
+  Hall { seating, moods, composures, laughs: [Laugh { seat: first, began: 0, source: none }] }
 }
 
 pub fn Hall.giggler_count(self) -> Size { @moods.count(mood => mood is :giggling(_)) }
@@ -179,13 +208,16 @@ pub fn Hall.pass(edit self, from: Seat, to: Seat, now: Beat) -> Bool {
   claim result
     == (distance(from, to) == 1
       and (old @moods)[to] is :calm
+      and (old @composures)[to] is none
       and (old @moods)[from] is :giggling(giggle)
       and giggle.stage is :titter | :burst | :snort)
   claim if result { @moods[to] is :giggling(_) } else { self == old self }
+  claim @composures == old @composures
   claim dates_new_laughs(old self, self, now)
   claim every other in 0..seat_count { other == to or @moods[other] == (old @moods)[other] }
 
   :giggling(source) = @moods[from] else return false
+  if @composures[to] is not none { return false }
   if not source.stage.is_catching or distance(from, to) != 1 or @moods[to] is not :calm {
     return false
   }
@@ -197,7 +229,7 @@ pub fn Hall.pass(edit self, from: Seat, to: Seat, now: Beat) -> Bool {
 
 // Says whether the trick had any effect.
 pub fn Hall.play_trick(edit self, seat: Seat, trick: Trick) -> Bool {
-  claim @laughs == old @laughs
+  claim @laughs == old @laughs and @composures == old @composures
   claim every other in 0..seat_count { other == seat or @moods[other] == (old @moods)[other] }
 
   next = @moods[seat].giggle()?.after(trick) else return false
@@ -205,7 +237,7 @@ pub fn Hall.play_trick(edit self, seat: Seat, trick: Trick) -> Bool {
   true
 }
 
-// Only a burst crosses from one seat to the next by itself, within a party and clear of the glare.
+// A burst sets off the calm friends who are clear of the glare.
 spec fn sets_off(audience: Hall, from: Seat, to: Seat, hushed_row: Int?) -> Bool {
   audience.moods[from] is :giggling(giggle)
     and giggle.stage is :burst
@@ -218,11 +250,57 @@ spec fn sets_off(audience: Hall, from: Seat, to: Seat, hushed_row: Int?) -> Bool
     and hushed_row != row_of(to)
 }
 
-// Each new laugh was set off by its recorded source, and nobody who is set off escapes.
+// On the first of its twelve beats, a burst shakes a calm dignitary who is clear of the glare.
+spec fn shakes(audience: Hall, from: Seat, to: Seat, hushed_row: Int?) -> Bool {
+  audience.moods[from] is :giggling(giggle)
+    and giggle.stage is :burst
+    and giggle.left == 12
+    and audience.moods[to] is :calm
+    and audience.composures[to] is not none
+    and distance(from, to) == 1
+    and hushed_row != row_of(from)
+    and hushed_row != row_of(to)
+}
+
+spec fn shakes_from(audience: Hall, way: Direction, seat: Seat, hushed_row: Int?) -> Int {
+  if neighbor(seat, way) is some(from) and shakes(audience, from, seat, hushed_row) { 1 } else { 0 }
+}
+
+// The ticket's rules for one beat of a dignitary's composure, in its own figures.
+spec fn is_worn_down(was: Hall, seat: Seat, after: Composure?, hushed_row: Int?) -> Bool {
+  before = was.composures[seat] else return after is none
+  losses = shakes_from(was, :left, seat, hushed_row)
+    + shakes_from(was, :right, seat, hushed_row)
+    + shakes_from(was, :up, seat, hushed_row)
+    + shakes_from(was, :down, seat, hushed_row)
+  kept = after else return losses >= before.left
+  if losses > 0 {
+    return kept.left == before.left - losses and kept.returns_in == 100
+  }
+
+  if hushed_row == row_of(seat) or before.returns_in <= 1 { return kept.left == 3 }
+  kept.left == before.left and kept.returns_in == before.returns_in - 1
+}
+
+// Composure goes and comes back by those rules, and whoever loses the last of it catches the
+// giggle.
+pub spec fn wears_down_dignitaries(was: Hall, now: Hall, hushed_row: Int?) -> Bool {
+  every seat in 0..seat_count {
+    is_worn_down(was, seat, now.composures[seat], hushed_row)
+      and if has_just_cracked(was, now, seat) { now.moods[seat] is :giggling(_) }
+  }
+}
+
+pub spec fn has_just_cracked(was: Hall, now: Hall, seat: Seat) -> Bool {
+  was.composures[seat] is not none and now.composures[seat] is none
+}
+
+// Each new laugh was set off or cracked by its recorded source, and nobody who is set off escapes.
 pub spec fn spreads_by_bursts(was: Hall, now: Hall, hushed_row: Int?) -> Bool {
   (every index in was.laughs.size..now.laughs.size {
     now.laughs[index].source is some(source)
-      and sets_off(was, now.laughs[source].seat, now.laughs[index].seat, hushed_row)
+      and (sets_off(was, now.laughs[source].seat, now.laughs[index].seat, hushed_row)
+        or shakes(was, now.laughs[source].seat, now.laughs[index].seat, hushed_row))
   })
     and every from in 0..seat_count {
       every to in 0..seat_count {
@@ -240,11 +318,13 @@ spec fn is_a_beat_on(was: Mood, now: Mood, is_hushed: Bool) -> Bool {
   }
 }
 
-// Lets one beat go by. Whoever is laughing out loud sets off their calm friends. The usher's glare
-// comes first, and turns all of `hushed_row` stony, whether they were giggling or not.
+// Lets one beat go by. Whoever is laughing out loud sets off their calm friends, and wears down any
+// dignitary beside them. The usher's glare comes first, and turns all of `hushed_row` stony,
+// whether they were giggling or not.
 pub fn Hall.tick(edit self, now: Beat, hushed_row: Int? = none) {
   claim dates_new_laughs(old self, self, now)
   claim spreads_by_bursts(old self, self, hushed_row)
+  claim wears_down_dignitaries(old self, self, hushed_row)
   claim every seat in 0..seat_count {
     is_a_beat_on((old @moods)[seat], @moods[seat], hushed_row == row_of(seat))
   }
@@ -262,17 +342,43 @@ pub fn Hall.tick(edit self, now: Beat, hushed_row: Int? = none) {
       }
     }
 
+    var culprit: Seat? = none
+    if @composures[seat] is some(composure) {
+      (@composures[seat], culprit) = wear_down(composure, before, seat, hushed_row)
+    } else if before[seat] is :calm {
+      culprit = bursting_friend(@seating, before, seat, hushed_row)
+    }
+
     if hushed_row == row_of(seat) and before[seat] is not :stony(_) {
       @moods[seat] = :stony(recovery_time)
-    } else if before[seat] is :calm
-        and bursting_friend(@seating, before, seat, hushed_row) is some(friend)
-        and before[friend] is :giggling(source) {
+    } else if culprit is some(from) and before[from] is :giggling(source) {
       @moods[seat] = :giggling(Giggle.new(@laughs.size))
       @laughs.push(Laugh { seat, began: now, source: source.laugh })
     } else {
       @moods[seat] = before[seat].a_beat_later()
     }
   }
+}
+
+// Returns a dignitary's composure a beat later, and if that cracks them, the seat that did it. If
+// several bursts begin at once, the first of them gets the credit, as among friends.
+fn wear_down(
+  composure: Composure,
+  moods: [Mood; seat_count],
+  seat: Seat,
+  hushed_row: Int?,
+) -> (Composure?, Seat?) {
+  if hushed_row == row_of(seat) { return (Composure {}, none) }
+
+  var bursters = List<Seat>()
+  for direction in Direction.all {
+    other = neighbor(seat, direction) else continue
+    if hushed_row == row_of(other) or moods[seat] is not :calm { continue }
+    if moods[other] is :giggling(giggle) and giggle.is_starting_to_burst() { bursters.push(other) }
+  }
+
+  kept = composure.a_beat_later(bursters.size) else return (none, bursters[0])
+  (kept, none)
 }
 
 // If several friends are laughing out loud, the first of them gets the credit.

@@ -114,3 +114,106 @@ test "a glare doesn't lengthen a recovery that has begun" {
   hall.tick(beats + 1, hushed_row: 2)
   expect hall.moods[24] == mood
 }
+
+// The giggle is in each of a dignitary's four neighbors, who titter until they're nudged.
+fn surrounded_dignitary() -> Hall {
+  var hall = Hall.new(seating_with(dignitaries: [24]), 23)
+  ring: List<Seat> = [23, 13, 14, 15, 25, 35, 34]
+  for step in 1..ring.size {
+    hall.keep_tittering(ring[step - 1])
+    expect hall.pass(ring[step - 1], ring[step], 0)
+  }
+
+  hall.keep_tittering(34)
+  hall
+}
+
+fn Hall.keep_tittering(edit self, seat: Seat) {
+  giggle = @moods[seat].giggle() else panic("they aren't giggling")
+  @moods[seat] = :giggling(Giggle { ..giggle, stage: :titter, left: 1000 })
+}
+
+// Nudges each of the seats, and lets a beat go by.
+fn Hall.burst(edit self, seats: [Seat], hushed_row: Int? = none) {
+  for seat in seats { expect @play_trick(seat, :nudge) }
+  @tick(0, hushed_row)
+}
+
+fn Hall.diamonds(self) -> Size? { @composures[24]?.left }
+
+test "a dignitary can't be passed the giggle until they've cracked, and then recovers like anyone" {
+  var hall = surrounded_dignitary()
+  expect not hall.pass(34, 24, 0)
+  hall.burst([23, 25, 14])
+  expect hall.diamonds() is none and hall.noise_at(24) == 3
+  hall.wait(269)
+  expect not hall.pass(34, 24, 0)
+  hall.wait(1)
+  expect hall.diamonds() is none and hall.pass(34, 24, 0) and hall.noise_at(24) == 3
+}
+
+test "a whole burst takes one diamond, and a snort takes none" {
+  var hall = surrounded_dignitary()
+  hall.burst([23])
+  expect hall.diamonds() == 2
+  expect hall.play_trick(25, :nudge) and hall.play_trick(25, :stifle)
+  hall.wait(50)
+  expect hall.diamonds() == 2
+}
+
+test "a burst that isn't next door takes nothing" {
+  var hall = surrounded_dignitary()
+  hall.burst([13, 15, 35])
+  expect hall.diamonds() == 3
+}
+
+test "all three return ten seconds after the latest loss, unless another goes on that beat" {
+  var hall = surrounded_dignitary()
+  hall.burst([23])
+  hall.wait(99)
+  expect hall.diamonds() == 2
+  hall.burst([25])
+  hall.wait(99)
+  expect hall.diamonds() == 1
+  hall.wait(1)
+  expect hall.diamonds() == 3
+}
+
+test "a crack's source is the first of the bursts that begin on that beat" {
+  (earlier, last, source): (List<Seat>, List<Seat>, Seat) = each(
+    ([13], [34, 14, 25, 23], 23),
+    ([23], [34, 14, 25], 25),
+    ([23, 25], [34, 14], 14),
+    ([23, 14], [34], 34),
+  )
+  var hall = surrounded_dignitary()
+  hall.burst(earlier)
+  hall.burst(last)
+  expect hall.lineage()[7..] == [(24, hall.moods[source].giggle()?.laugh)]
+}
+
+test "a glare restores a dignitary, who loses nothing then or while they're stony" {
+  var hall = surrounded_dignitary()
+  hall.burst([23, 25])
+  hall.burst([14], hushed_row: 2)
+  expect hall.diamonds() == 3 and hall.moods[24] == :stony(200)
+
+  // This burst begins on the last beat of the recovery, and goes on after it.
+  hall.wait(199)
+  hall.burst([34])
+  hall.wait(12)
+  expect hall.diamonds() == 3 and hall.moods[24] == :calm
+}
+
+test "a burst that the usher hushes takes nothing" {
+  var hall = surrounded_dignitary()
+  hall.burst([14, 34], hushed_row: each(1, 3))
+  expect hall.diamonds() == 2
+}
+
+test "a glare doesn't undo a crack" {
+  var hall = surrounded_dignitary()
+  hall.burst([23, 25, 14])
+  hall.tick(0, hushed_row: 2)
+  expect hall.diamonds() is none and hall.moods[24] == :stony(200)
+}

@@ -33,6 +33,8 @@ table stage_after(stage: Stage) -> Stage? {
 
 fn Giggle.entering(self, stage: Stage) -> Giggle { Giggle { ..self, stage, left: stage.length } }
 
+pub fn Giggle.is_starting_to_burst(self) -> Bool { @stage is :burst and @left == @stage.length }
+
 // A nudge makes the guest laugh out loud at once, even if they were nearly done. It works only
 // once, so that one guest can't be kept going forever. Returns none if it would do nothing.
 fn Giggle.nudged(self) -> Giggle? {

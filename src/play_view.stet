@@ -124,6 +124,8 @@ fn report(game: Game, news: News) -> Text {
   match news {
     :caught(seat) => "{guests[seat].subject()} has caught it."
     :bounced_off(seat) => "{guests[seat].subject()} is stony, and can't catch it yet."
+    :too_dignified(seat) =>
+      "{guests[seat].subject()} is too dignified to hop to. Burst beside them until they crack."
     :too_faint(seat) => "{guests[seat].subject()}'s giggle is too faint to catch."
     :carried_on(seat) => "You live on in {guests[seat].mention()}."
     :hushed(row) => "The usher glares along row {row + 1}, and it turns to stone."
