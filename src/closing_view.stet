@@ -125,6 +125,13 @@ fn epitaph(game: Game, outcome: Outcome) -> Text {
   }
 }
 
+// Returns none in a single game, which has nobody to crack.
+pub fn cracks(game: Game) -> Text? {
+  total = game.hall.dignitary_count()
+  if total == 0 { return none }
+  "Cracked {total - game.hall.straight_faces().size}/{total}"
+}
+
 fn totals(game: Game, family: Family) -> Text {
   laughs = game.hall.laughs
   guests = Set.of(laughs.map(laugh => laugh.seat))

@@ -1,9 +1,9 @@
 // One ceremony, from the first quiver to its outcome. This module knows nothing about the screen.
 import ./ceremony { Beat, Ceremony, Part, beats_per_second }
 import ./hall {
-  Hall, cracks_are_final, dates_new_laughs, giggles_end_in_stone, keeps_the_record,
-  records_each_new_giggle, recovers_by, sources_were_giggling, spares_the_recovering,
-  spreads_by_bursts, wears_down_dignitaries,
+  Hall, cracks_are_final, dates_new_laughs, giggles_end_in_stone, has_just_cracked,
+  keeps_the_record, records_each_new_giggle, recovers_by, sources_were_giggling,
+  spares_the_recovering, spreads_by_bursts, wears_down_dignitaries,
 }
 import ./mood { Mood, Trick, longest_remaining, recovery_time }
 import ./seating { Direction, Seat, Seating, distance, neighbor, row_of, seat_count }
@@ -18,6 +18,7 @@ pub const breath_per_trick = 20
 pub const full_breath = 4 * breath_per_trick
 
 const points_per_gaffe = 200
+const points_per_crack = 500
 
 pub type Outcome = survived | died_out | uproar
 
@@ -30,6 +31,7 @@ pub type News =
   | carried_on(Seat)
   | hushed(row: Int)
   | well_timed(points: Size)
+  | cracked(List<Seat>, points: Size)
   | out_of_breath
   | no_effect(Trick, Seat)
 
@@ -265,13 +267,24 @@ fn Game.points_for_this_beat(self) -> Int {
   if gigglers >= 2 and @hall.noise() <= part.cover { gigglers * part.kind.daring } else { 0 }
 }
 
+spec fn crack_count(was: Hall, now: Hall) -> Int {
+  range_list(0, seat_count)
+    .count(seat => 0 <= seat < seat_count and has_just_cracked(was, now, seat))
+}
+
 // Lets one beat go by. The usher judges the noise that the player has just seen on the screen.
 pub fn Game.tick(edit self) {
   claim @now == old @now + if (old self).outcome() is none and @visits < max_visits { 1 } else { 0 }
 
-  // A beat brings back one unit of breath, and pays only for giggling that's shared and unheard.
+  // A beat brings back one unit of breath. It pays only for giggling that's shared and unheard, and
+  // for each dignitary who cracks on it, by the part in which their laugh begins.
   claim if @now > old @now { @breath == min(old @breath + 1, full_breath) }
-  claim if (old self).outcome() is none { @score == old @score + (old self).points_for_this_beat() }
+  claim if (old self).outcome() is none {
+    @score
+      == old @score
+        + (old self).points_for_this_beat()
+        + 500 * crack_count(old @hall, @hall) * @part().kind.daring
+  }
 
   // A gaffe that has paid stays used until it's over.
   claim if @now > old @now {
@@ -329,6 +342,7 @@ pub fn Game.tick(edit self) {
   @now += 1
   @breath = min(@breath + 1, full_breath)
   if not @ceremony.is_funny(@now) { @has_used_gaffe = false }
+  composed = @hall.straight_faces()
   @hall.tick(@now, hushed_row: if has_arrived { row } else { none })
   if @hall.moods[@host] is not :giggling(_) and nearest_giggler(@hall, @host) is some(refuge) {
     @host = refuge
@@ -336,14 +350,21 @@ pub fn Game.tick(edit self) {
   }
 
   if has_arrived { @tell(:hushed(row)) }
+
+  cracked = composed.filter(seat => @hall.composures[seat] is none)
+  if not cracked.is_empty() {
+    bonus = points_per_crack * cracked.size * @part().kind.daring
+    @score += bonus
+    @tell(:cracked(cracked, bonus))
+  }
 }
 
-fn Game.tell(edit self, news: News) { @news = (news, @now) }
+fn Game.tell(edit self, take news: News) { @news = (news, @now) }
 
 // Some news tells of an event, and stays true. The rest says how things stand, which can change.
 pub fn Game.is_still_true(self, news: News) -> Bool {
   match news {
-    :caught(_) | :hushed(_) | :well_timed(_) => true
+    :caught(_) | :hushed(_) | :well_timed(_) | :cracked(_, _) => true
     :bounced_off(seat) => @hall.moods[seat] is :stony(_)
     :too_dignified(seat) => @hall.composures[seat] is not none
     :too_faint(seat) => @hall.moods[seat] is :giggling(giggle) and not giggle.stage.is_catching

@@ -220,3 +220,45 @@ test "a hop to a dignitary is refused, and the reason holds until they crack" {
   expect game.host == 24 and game.news?.0 == :too_dignified(25)
   expect game.is_still_true(:too_dignified(25)) and not game.is_still_true(:too_dignified(23))
 }
+
+// One beat short of cracking a dignitary in seat 25, at `now`. Guests 24 and 14 are honkers.
+fn about_to_crack(now: Beat, dignitaries: [Seat] = [25]) -> Game {
+  var hall = Hall.new(seating_with(honkers: [24, 14], dignitaries: dignitaries), 24)
+  path: List<Seat> = [24, 14, 15, 16, 26]
+  for step, seat in path {
+    if step > 0 { expect hall.pass(path[step - 1], seat, 0) }
+    expect hall.play_trick(seat, :nudge)
+  }
+
+  Game { ceremony: :awards, hall, host: 26, now }
+}
+
+test "a crack pays 500 times the part in which its laugh begins, whatever the noise" {
+  // These end in music, on the first beat of a speech, in a silence and on the first of applause.
+  (now, points) = each((118, 500), (119, 1000), (in_memoriam, 2000), (319, 500))
+  var game = about_to_crack(now)
+  expect game.hall.noise() > game.part().cover
+  game.tick()
+  expect game.score == points and game.news?.0 == :cracked([25], points)
+}
+
+test "a crack is announced even on the beat when the usher hushes another row" {
+  var game = Game { ..about_to_crack(0), usher: :listening(99) }
+  game.hop(:down)
+  game.play_trick(:nudge)
+  game.hop(:left)
+  game.play_trick(:nudge)
+  game.tick()
+  expect game.usher is :glaring(1, _) and game.news?.0 == :cracked([25], 500)
+}
+
+test "two who crack on one beat both pay, and are both announced" {
+  var game = about_to_crack(0, dignitaries: [25, 27])
+  for way in [Direction.up, :right, :right, :down] {
+    game.hop(way)
+    game.play_trick(:nudge)
+  }
+
+  game.tick()
+  expect game.score == 1000 and game.news?.0 == :cracked([25, 27], 1000)
+}

@@ -141,6 +141,20 @@ pub fn Hall.new(take seating: Seating, first: Seat) -> Hall {
 
 pub fn Hall.giggler_count(self) -> Size { @moods.count(mood => mood is :giggling(_)) }
 
+pub fn Hall.dignitary_count(self) -> Size { @seating.guests.count(guest => guest.is_dignitary) }
+
+// The seats of the dignitaries who haven't cracked.
+pub fn Hall.straight_faces(self) -> List<Seat> {
+  claim every seat in 0..seat_count { result.has(seat) == (@composures[seat] is not none) }
+
+  var seats = List<Seat>()
+  for seat in 0..seat_count {
+    if @composures[seat] is not none { seats.push(seat) }
+  }
+
+  seats
+}
+
 // The figures of NOTES.md. They're kept apart from Stage's table so that they can check it.
 spec fn loudness(mood: Mood) -> Int {
   :giggling(giggle) = mood else return 0

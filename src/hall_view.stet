@@ -77,6 +77,9 @@ fn draw_guest(edit frame: Frame, game: Game, seat: Seat) {
   (features, sound, style) = expression(feeling)
   is_honking = guest.is_honker and feeling is :giggling(giggle) and giggle.stage.is_catching
   frame.put(x + 3, y, if is_honking { "HONK" } else { sound }, style)
+  if game.hall.composures[seat] is some(composure) {
+    frame.put(x + 1, y, "♦".repeat(composure.left), palette.merry)
+  }
 
   is_host = seat == game.host
   face = if guest.is_dignitary {

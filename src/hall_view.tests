@@ -106,3 +106,25 @@ test "a dignitary has a face of their own" {
   picture = Picture.new(Game.on_tour(seating_with(honkers: [6]), :awards))
   expect picture.near(6, 0, 0, 5) == "<o_o>" and picture.near(6, 0, 1, 5) == "Mayor"
 }
+
+test "a dignitary's composure is over their head until they crack" {
+  var game = Game.new(seating_with(dignitaries: [25]))
+  expect Picture.new(game).near(25, 0, -1, 5) == " ♦♦♦ "
+  turns: List<(List<seating.Direction>, Text)> = [
+    ([], " ♦♦  "),
+    ([:up, :right], " ♦   "),
+    ([:right, :down], "     "),
+  ]
+  for (path, composure) in turns {
+    for way in path {
+      game.hop(way)
+      for _ in 0..8 { game.tick() }
+    }
+
+    game.play_trick(:nudge)
+    game.tick()
+    expect Picture.new(game).near(25, 0, -1, 5) == composure
+  }
+
+  expect Picture.new(game).near(25, 0, 0, 5) == "<o~o>"
+}

@@ -1,7 +1,7 @@
 // Draws a ceremony in progress: the stage, what's ahead, the noise, the hall and the player.
 import extra/tui { Frame, Style }
 import ./ceremony { Beat, Ceremony, Kind, Part, clock }
-import ./closing_view { headline }
+import ./closing_view { cracks, headline }
 import ./game { Game, News, breath_per_trick, full_breath, max_visits }
 import ./hall_view
 import ./mood { Stage }
@@ -43,6 +43,7 @@ pub fn draw(edit frame: Frame, game: Game) {
   draw_what_is_ahead(edit frame, 2, game.ceremony, game.now)
   draw_noise(edit frame, 3, game)
   frame.put_frame(0, 4, hall_view.draw(game))
+  if cracks(game) is some(count) { put_right(edit frame, 20, count, palette.merry) }
   draw_host(edit frame, 21, game)
   draw_breath(edit frame, 21, game.breath)
   if game.news is some((news, told)) and game.now - told < news_time and game.is_still_true(news) {
@@ -130,6 +131,8 @@ fn report(game: Game, news: News) -> Text {
     :carried_on(seat) => "You live on in {guests[seat].mention()}."
     :hushed(row) => "The usher glares along row {row + 1}, and it turns to stone."
     :well_timed(points) => "Perfect timing! +{points}, and you have all your breath back."
+    :cracked(seats, points) =>
+      "You've cracked {game.hall.seating.mention_all(seats)}! +{points.with_commas()}"
     :out_of_breath => "You're out of breath."
     :no_effect(:nudge, seat) => "{guests[seat].subject()} can't be nudged any further."
     :no_effect(:stifle, seat) => "{guests[seat].subject()} has nothing left to stifle."

@@ -262,3 +262,20 @@ test "the news gives a dignitary their article" {
   expect report(game, :caught(6)) == "The Mayor has caught it."
   expect report(game, :carried_on(6)) == "You live on in the Mayor."
 }
+
+test "the news names everyone who has cracked" {
+  game = Game.on_tour(seating_with(), :funeral)
+  expect report(game, :cracked([29], 500)) == "You've cracked the Judge! +500"
+  expect report(game, :cracked([4, 29, 41], 6000))
+    == "You've cracked the Widow, the Judge and the Duke! +6,000"
+}
+
+test "the hall counts the cracks on tour, even at the end, and never in a single game" {
+  var game = Game.on_tour(seating_with(), :wedding), single = Game.new(seating_with())
+  for _ in 0..each(0, 70) {
+    game.tick()
+    single.tick()
+  }
+
+  expect screen(game)[20].trim() == "Cracked 0/2" and screen(single)[20].is_blank()
+}

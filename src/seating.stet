@@ -121,6 +121,20 @@ pub fn Seating.new(seed: Int) -> Seating {
   seating
 }
 
+// Such as "the Widow, the Judge and the Duke".
+pub fn Seating.mention_all(self, seats: [Seat]) -> Text {
+  var text = ""
+  for index, seat in seats {
+    if index > 0 {
+      text.add(if index == seats.size - 1 { " and " } else { ", " })
+    }
+
+    text.add(@guests[seat].mention())
+  }
+
+  text
+}
+
 // The dignitary replaces that seat's guest, and everyone else stays as they were.
 pub fn Seating.make_way_for(edit self, dignitary: Dignitary) {
   seat = (dignitary.row - 1) * row_size + dignitary.place - 1
