@@ -156,6 +156,13 @@ pub fn Game.outcome(self) -> Outcome? {
   if @now == @ceremony.total_beats() - 1 { :survived } else { none }
 }
 
+pub fn Game.is_won(self) -> Bool {
+  claim result
+    == (@outcome() == :survived and every seat in 0..seat_count { @hall.composures[seat] is none })
+
+  @outcome() == :survived and @hall.composures.all(composure => composure is none)
+}
+
 spec fn can_hop(audience: Hall, from: Seat, to: Seat) -> Bool {
   if audience.composures[to] is not none { return false }
   match audience.moods[to] {

@@ -1,0 +1,73 @@
+// The ticket's games that win the tour, in halls 5, 6 and 7.
+import ./bots { Move }
+import ./ceremony { Ceremony }
+import ./game { Game }
+import ./seating { Seating }
+
+// There's one key for every half second, from 0.5. `_` is Space, and `.` is no key.
+pub fn winning_keys(ceremony: Ceremony) -> Text {
+  match ceremony {
+    :awards => "_l_k.l_shk_jslhlhl_s.hkjl._khl.shj...k._js..kj_.jkhljl_..l_l.k_l.k_s.jsk........"
+      + "_......js_k._s..klh.......jk...jksjjk.s_.jh.h_k_k.k_jh...js.khl_ksjh.j..kj..h..l"
+      + "_hh.lh.hll.shs....j.kj.l.jk..jhlshlh.k..jl._skkj_k..kjskk.jj.sk.s.j_kl.l.hl.h.j."
+      + "hs..lj..kj..j..k.....l.shl...........l..lhs.llhsllshh.ll_k..kjskl...hs"
+    :wedding => "_lj_lj_kl_lj_h_kkk.h.h..ls.hh.k_jh._.h.k._lshjjsll...j.s.klhlhl......_.slhlh..l."
+      + "....._sl.kj._skjkk...lhslhl.k....j_j..k...jkjkjk....j.h.lsh_k.j.khlsh.hls_.s.hsl"
+      + "hhl_.hh.llhhl...hkj.k..k.jk.h.....l.hs...j.kjkj..jksj.lhs.llhsl.kj.kjhl_kshl_.l"
+    :funeral => ".k_hk_jlj.hj_hh_hj_kllj.k_j.hsl_l.....l.l_..hhsk.jk..k..kj.js.khsl_.l.k_hsljls._"
+      + "sll.l_hsl.h_j........._lshjs._.lk..h.j.kj.kj.hlhhl.hl.hh...hlshhl.sh.sll_.k...lh"
+      + "s....lk...kj_skhlshlh.j.k_.sjhl....hhlk.sjh..._kj..kk.j._kjkh.lh.l..h..l.h.s...."
+      + "....._.hl..h.jkj.j....skl.hlhl"
+  }
+}
+
+table move_for(key: Char) -> Move {
+  'h'  => :hop(:left)
+  'l'  => :hop(:right)
+  'k'  => :hop(:up)
+  'j'  => :hop(:down)
+  '_'  => :trick(:nudge)
+  's'  => :trick(:stifle)
+  else => :wait
+}
+
+// Plays the keys in that ceremony's hall, and then waits for the end. `look` sees every beat.
+pub fn watch(ceremony: Ceremony, keys: Str, look: fn(Game)) -> Game {
+  var game = Game.on_tour(Seating.new(5 + Int(ceremony)), ceremony)
+  while game.outcome() is none {
+    game.tick()
+    if game.now % 5 == 0 and keys.get(game.now / 5 - 1) is some(key) {
+      bots.make_move(edit game, move_for(Char(key)))
+    }
+
+    look(game)
+  }
+
+  game
+}
+
+pub fn play(ceremony: Ceremony, keys: Str) -> Game {
+  watch(ceremony, keys, _ => {})
+}
+
+pub fn win(ceremony: Ceremony) -> Game { play(ceremony, winning_keys(ceremony)) }
+
+test "the ticket's keys win each ceremony, with its score, its laughs and its cracks" {
+  (ceremony, score, laughs, cracks) = each(
+    (Ceremony.awards, 10_845, 67, "Mayor 721"),
+    (Ceremony.wedding, 10_679, 54, "Aunt 66, Vicar 211"),
+    (Ceremony.funeral, 10_889, 57, "Duke 144, Widow 361, Judge 516"),
+  )
+  var seen = List<Text>()
+  game = watch(ceremony, winning_keys(ceremony), now => {
+    for seat, guest in now.hall.seating.guests {
+      has_cracked = guest.is_dignitary and now.hall.composures[seat] is none
+      if has_cracked and not seen.any(crack => crack.starts_with(guest.name)) {
+        seen.push("{guest.name} {now.now}")
+      }
+    }
+  })
+
+  expect game.is_won() and game.score == score and game.hall.laughs.size == laughs
+  expect seen.join(", ") == cracks
+}
