@@ -1,15 +1,33 @@
 // Which screen is showing, and the game behind it.
+import ./ceremony { Ceremony }
 import ./family { Family }
 import ./game { Game }
 import ./seating { Direction, Seating }
+import ./tour { Tour }
 
-pub type Screen = title | playing | paused | closing(family: Family, selected: Size)
+pub type Screen = title | card | playing | paused | closing(family: Family, selected: Size)
 
-pub data App { seed: u32, game: Game, screen: Screen = :title }
+// `tour` is none in a single game.
+pub data App { seed: u32, game: Game, screen: Screen = :title, tour: Tour? = none }
 
 pub fn App.new(seed: u32) -> App { App { seed, game: Game.new(Seating.new(seed)) } }
 
-pub fn App.play(edit self, seed: u32) { self = App { ..App.new(seed), screen: :playing } }
+// The card of the tour's first ceremony, with nothing banked.
+pub fn App.on_tour(seed: u32, first: Ceremony) -> App {
+  App { seed, game: Game.on_tour(Seating.new(seed), first), screen: :card, tour: Tour.new(first) }
+}
+
+// Plays the same ceremony again, in the hall that has this number.
+pub fn App.play(edit self, seed: u32) {
+  // A replay banks nothing, loses nothing that's banked and doesn't move the tour on.
+  claim identical(@tour, old @tour)
+  claim if @tour is not none { @game.ceremony == (old @game).ceremony }
+
+  plan = Seating.new(seed)
+  @seed = seed
+  @game = if @tour is none { Game.new(plan) } else { Game.on_tour(plan, @game.ceremony) }
+  @screen = :playing
+}
 
 pub fn App.show_family_tree(edit self) { @screen = :closing(Family.new(@game.hall.laughs), 0) }
 

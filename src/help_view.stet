@@ -1,5 +1,6 @@
 // Draws the instructions, which are also the title screen and the pause screen.
 import extra/tui { Frame, Style }
+import ./ceremony { Ceremony }
 import ./palette { put_centered }
 
 const life_cycle: List<(Text, Text, Style)> = [
@@ -25,31 +26,48 @@ const rules: List<(Text, Text)> = [
   ("", "He turns a row to stone, and on his third visit clears the hall."),
 ]
 
-pub fn draw(edit frame: Frame) {
-  put_centered(edit frame, 1, "K E E P   T H E   G I G G L E   A L I V E", palette.merry)
+const cracking_rules: List<(Text, Text)> = [
+  ("<o_o>", "You can't hop to a dignitary until they crack. Each burst beside"),
+  (" ♦♦♦", "them takes one ♦, and losing the last cracks them, for 500 points"),
+  ("", "or more. All three return ten seconds after the latest loss, or at"),
+  ("", "a glare. They're three times as loud. To win, crack all and survive."),
+]
+
+pub fn draw(edit frame: Frame, ceremony: Ceremony, is_on_tour: Bool) {
+  // On tour the lines close up, to make room for the rules of cracking.
+  (heading, premise, faces, first_rule) = if is_on_tour { (0, 1, 3, 6) } else { (1, 3, 5, 9) }
+  put_centered(edit frame, heading, "K E E P   T H E   G I G G L E   A L I V E", palette.merry)
   put_centered(
     edit frame,
-    3,
-    "You are a giggle at a very solemn award ceremony. Last until it's over.",
+    premise,
+    "You are a giggle at a very solemn {ceremony.occasion}. Last until it's over.",
     palette.plain,
   )
 
   for index, (face, name, style) in life_cycle {
     x = 7 + index * 12
-    if index > 0 { frame.put(x - 4, 5, "→", palette.faint) }
-    frame.put(x, 5, face, style)
-    frame.put(x, 6, name, style)
+    if index > 0 { frame.put(x - 4, faces, "→", palette.faint) }
+    frame.put(x, faces, face, style)
+    frame.put(x, faces + 1, name, style)
   }
 
-  for index, (sign, rule) in rules {
-    frame.put(2, 9 + index, sign, palette.merry)
-    frame.put(11, 9 + index, rule, palette.plain)
-  }
-
+  draw_rules(edit frame, first_rule, rules)
+  if is_on_tour { draw_cracking_rules(edit frame, first_rule + rules.size) }
   put_centered(
     edit frame,
     21,
     "Keep two or more going to score. Silences pay best.",
     palette.strong,
   )
+}
+
+pub fn draw_cracking_rules(edit frame: Frame, top: Int) {
+  draw_rules(edit frame, top, cracking_rules)
+}
+
+fn draw_rules(edit frame: Frame, top: Int, lines: [(Text, Text)]) {
+  for index, (sign, rule) in lines {
+    frame.put(2, top + index, sign, palette.merry)
+    frame.put(11, top + index, rule, palette.plain)
+  }
 }

@@ -5,14 +5,18 @@ import screen_io { ScreenIo }
 import terminal
 import extra/term_ui as ui
 import ./app { App }
+import ./ceremony { Ceremony }
 import ./view
+
+type CeremonyNumber = Int where 1 <= it <= 3
 
 // Nurse a giggle through a solemn ceremony.
 data Options {
-  seed: u32?,  // play the seating plan that has this number
+  seed: u32?,             // play the seating plan that has this number
+  tour: CeremonyNumber?,  // open the tour at this ceremony, from 1 to 3
 }
 
-Options is cli.Cli { seed as "--seed N" }
+Options is cli.Cli { seed as "--seed N", tour as "--tour N" }
 
 // A seed that's chosen at random is short enough to pass on to a friend.
 const random_seeds = 100_000
@@ -37,7 +41,13 @@ fn run_on_screen(edit app: App) -> ui.Ending {
 
 fn main() -> u8 {
   options = cli.read<Options>("giggle") catch e { return cli.report(e) }
-  var app = App.new(options.seed else u32(Random.below(random_seeds)))
+  seed = options.seed else u32(Random.below(random_seeds))
+  var app = if options.tour is some(number) {
+    App.on_tour(seed, Ceremony.all[number - 1])
+  } else {
+    App.new(seed)
+  }
+
   ending = run_on_screen(edit app) catch e {
     return io.report(1, "giggle: can't use the terminal: {e}")
   }

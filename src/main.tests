@@ -2,6 +2,7 @@
 import sockets { FakeSignals }
 import system { FakeEnv, FakeLog, FakeStdin, FakeStdout }
 import unix { FakeTerminal }
+import extra/tui
 
 with Env = FakeEnv.new(),
   Log = FakeLog.new(),
@@ -9,6 +10,13 @@ with Env = FakeEnv.new(),
   Stdin = FakeStdin { input: [], stays_open: true },
   Stdout, Console = FakeStdout.new(),
   Terminal = FakeTerminal.new()
+
+// What the terminal showed just before it was put back. The bytes that were sent may skip spaces.
+fn last_screen() -> Text {
+  var screen = tui.Pane.new(80, 24, 0)
+  _ = screen.push(Stdout.out.cut_bytes("\x1b[?1049l").0)
+  screen.frame(0).text()
+}
 
 test "q quits, and the terminal is put back" {
   // If the q were lost, the program would rightly keep running.
@@ -24,7 +32,7 @@ test "--seed chooses the hall" {
   Env.arguments = ["--seed", "3"]
   Stdin.after(1s, " ")
   Stdin.after(15s, "q")
-  expect main() == 0 and Stdout.out.contains("hall 3 ")
+  expect main() == 0 and last_screen().contains("hall 3 ")
 }
 
 test "a seed that's out of range is refused" {
@@ -49,4 +57,20 @@ test "the terminal is put back after SIGTERM" {
 test "it says so if there's no terminal" {
   Terminal.attached = false
   expect main() == 1 and Log.lines.any(line => line.contains("can't use the terminal"))
+}
+
+test "--tour opens the tour at that ceremony's card, in the seed's hall" {
+  run_as_written()
+  (number, title) = each(("1", "Drainage"), ("2", "Wedding"), ("3", "Funeral"))
+  Env.arguments = ["--seed", "7", "--tour", number]
+  Stdin.after(1s, "q")
+  expect main() == 0 and last_screen().contains(title)
+  expect last_screen().contains("Ceremony {number} of 3, in hall 7")
+}
+
+test "any other ceremony is refused with a message, before the screen is taken over" {
+  run_as_written()
+  Env.arguments = ["--tour", each("0", "4", "x", "-1")]
+  expect main() == 2 and Log.lines.any(line => line.contains("--tour"))
+  expect Stdout.out.is_empty() and Terminal.mode is :normal
 }

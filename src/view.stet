@@ -8,6 +8,7 @@ import ./help_view
 import ./palette
 import ./play_view
 import ./seating { Direction }
+import ./tour_view
 
 // How long the hall stays on the screen after the end, so that the player sees what happened.
 const last_look = 2500ms
@@ -29,7 +30,8 @@ pub fn show(edit app: App) {
       )
     } else {
       match app.screen {
-        :title => show_help(edit app, "space begin   q quit")
+        :title => show_title(edit app)
+        :card => show_card(edit app)
         :paused => show_help(edit app, "PAUSED   space go on   q quit")
         :playing => show_ceremony(edit app)
         :closing(_, _) => show_closing(edit app)
@@ -40,12 +42,33 @@ pub fn show(edit app: App) {
   if is_letter_pressed('q') { ui.quit() }
 }
 
+fn show_title(edit app: App) {
+  offer_tour(edit app)
+  show_help(edit app, "space begin   t tour   q quit")
+}
+
+fn offer_tour(edit app: App) {
+  if is_letter_pressed('t') { app = App.on_tour(app.seed, :awards) }
+}
+
+fn show_card(edit app: App) {
+  if ui.is_pressed(:char(' ')) { app.screen = :playing }
+
+  page(
+    "space begin   q quit",
+    (edit frame) => tour_view.draw_card(edit frame, app.game.ceremony, app.seed),
+  )
+}
+
 fn show_help(edit app: App, keys: Str) {
   if ui.is_pressed(:char(' ')) or ui.is_pressed(:enter) or is_letter_pressed('p') {
     app.screen = :playing
   }
 
-  page(keys, (edit frame) => help_view.draw(edit frame))
+  page(
+    keys,
+    (edit frame) => help_view.draw(edit frame, app.game.ceremony, is_on_tour: app.tour is not none),
+  )
 }
 
 fn show_ceremony(edit app: App) {
@@ -69,11 +92,16 @@ fn show_closing(edit app: App) {
   if pressed_direction() is some(direction) { app.select_relative(direction) }
   if is_letter_pressed('r') { app.play(app.seed) }
   if is_letter_pressed('n') { app.play(app.seed +% 1) }  // Any other seed will do.
+  if app.tour is none { offer_tour(edit app) }
 
   :closing(family, selected) = app.screen else return
+  way_on = if app.tour is none { "t tour   " } else { "" }
   ui.canvas((edit window) => {
     closing_view.draw(edit window, app.game, family, selected)
-    draw_keys(edit window, "arrows explore   r replay hall {app.seed}   n new hall   q quit")
+    draw_keys(
+      edit window,
+      "arrows explore   r replay hall {app.seed}   n new hall   {way_on}q quit",
+    )
   })
 }
 

@@ -367,13 +367,14 @@ test "with Caps Lock on, L hops, S stifles and P pauses" {
   expect player.sees("PAUSED")
 }
 
-type Scene = title | playing | paused | last_look | closing | too_small
+type Scene = title | card | playing | paused | last_look | closing | too_small
 
 fn Player.at(scene: Scene) -> Player {
   var player = Player.new()
   player.wait(10)
   match scene {
     :title => player.app = App.new(7)
+    :card => player.app = App.on_tour(7, :wedding)
     :playing => {}
     :paused => player.press("p")
     :last_look => player.wait(65)
@@ -417,4 +418,75 @@ test "the usher looks milder as soon as the noise is within the cover" {
   )
   player = Player.following(long_game, beat)
   expect player.sees(meter) and player.sees(face)
+}
+
+fn Player.on_tour(seed: u32, first: Ceremony) -> Player {
+  var player = Player { app: App.on_tour(seed, first), session: ui.Session.new((80, 24)) }
+  player.look()
+  player
+}
+
+fn Player.wait_for_the_close(edit self) {
+  while @app.screen is :playing { @wait(1) }
+}
+
+fn Player.is_told_how_to_crack(self) -> Bool {
+  [
+    "<o_o>    You can't hop to a dignitary until they crack. Each burst beside",
+    "♦♦♦     them takes one ♦, and losing the last cracks them, for 500 points",
+    "or more. All three return ten seconds after the latest loss, or at",
+    "a glare. They're three times as loud. To win, crack all and survive.",
+  ].all(line => @sees(line))
+}
+
+test "t starts the tour in this hall, from the title or a single game's closing screen" {
+  var player = Player.at(each(:title, :closing))
+  seed = player.app.seed
+  expect player.sees("t tour") and not player.sees("Mayor") and not player.sees("Cracked")
+  player.press(each("t", "T"))
+  expect player.app == App.on_tour(seed, :awards) and player.sees("1 of 3, in hall {seed}")
+}
+
+test "t does nothing during a game or a tour" {
+  var player = Player.at(each(:card, :playing, :paused, :last_look))
+  before = player.app
+  player.press("t")
+  expect player.app == before and not player.sees("t tour")
+}
+
+test "a card names its ceremony and dignitaries, explains cracking and waits for Space" {
+  (ceremony, names): (Ceremony, List<Text>) = each(
+    (:awards, ["Awards for Excellence in Drainage", "the Mayor (row 1, seat 7)"]),
+    (:wedding, ["Gerald's Wedding", "the Vicar (row 1, seat 3)", "the Aunt (row 5, seat 8)"]),
+    (:funeral, ["The President's Funeral", "the Widow", "the Judge (row 3, seat 10)", "the Duke"]),
+  )
+  var player = Player.on_tour(5, ceremony)
+  player.press("\rplsrn")
+  player.wait(30)
+  expect names.all(name => player.sees(name)) and player.is_told_how_to_crack()
+  expect player.app == App.on_tour(5, ceremony)
+  player.press(" ")
+  expect player.sees("is quivering") and player.sees("Breath ●●●●") and player.sees("Cracked 0/")
+}
+
+test "a pause on tour has all the usual instructions, and explains cracking too" {
+  var player = Player.on_tour(5, :awards)
+  player.press(" p")
+  single = Player.at(:paused)
+  expect single.screen.lines().all(line => player.sees(line.trim()))
+  expect player.is_told_how_to_crack() and not single.sees("crack")
+
+  player = Player.on_tour(5, :funeral)
+  player.press(" p")
+  expect player.sees("You are a giggle at a very solemn funeral.")
+}
+
+test "on tour, r and n replay this ceremony at once, in the same hall or the next" {
+  var player = Player.on_tour(5, :wedding)
+  player.press(" ")
+  player.wait_for_the_close()
+  expect not player.sees("t tour")
+  (key, seed) = each(("tr", u32(5)), ("tn", u32(6)))
+  player.press(key)
+  expect player.app == App { ..App.on_tour(seed, :wedding), screen: :playing }
 }
