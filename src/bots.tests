@@ -34,7 +34,11 @@ pub fn play(bot: Bot, seed: Int) -> Game {
 
 // Plays a whole game, and shows it to `look` after each turn.
 pub fn watch(bot: Bot, seed: Int, look: fn(Game)) -> Game {
-  var game = Game.new(Seating.new(seed)), rng = random.new(seed)
+  watch_from(Game.new(Seating.new(seed)), bot, seed, look)
+}
+
+pub fn watch_from(take game: Game, bot: Bot, seed: Int, look: fn(Game)) -> Game {
+  var rng = random.new(seed)
   while game.outcome() is none {
     move = match bot {
       :idle => Move.wait
@@ -57,6 +61,16 @@ pub fn game_ending_in(outcome: Outcome) -> Game {
       game = play(bot, seed)
       if game.outcome() == outcome { return game }
     }
+  }
+
+  panic("no bot's game ends that way")
+}
+
+// A game that reaches the end of the wedding with only the Aunt cracked.
+pub fn wedding_that_misses_the_vicar() -> Game {
+  for seed in 0..200 {
+    game = watch_from(Game.on_tour(Seating.new(seed), :wedding), :careful, seed, _ => {})
+    if game.outcome() == :survived and game.hall.straight_faces() == [2] { return game }
   }
 
   panic("no bot's game ends that way")
@@ -123,7 +137,7 @@ fn careful_move(game: Game) -> Move {
 fn way_to_calm(game: Game) -> Direction? {
   choices = Direction.all.filter_map(way => {
     seat = try neighbor(game.host, way)
-    if game.hall.moods[seat] is not :calm { return none }
+    if game.hall.moods[seat] is not :calm or game.hall.composures[seat] is not none { return none }
     exits = Direction.all.count(
       next => neighbor(seat, next) is some(other) and game.hall.moods[other] is :calm
     )

@@ -39,6 +39,7 @@ pub fn draw(edit frame: Frame, game: Game, family: Family, selected: Size) {
   )
   put_centered(edit frame, 1, epitaph(game, outcome), palette.plain)
   put_centered(edit frame, 2, totals(game, family), palette.strong)
+  if missed(game) is some(verdict) { put_centered(edit frame, 3, verdict, palette.danger) }
 
   width = frame.columns - 2
   (map_rows, close_up_rows) = share_rows(frame.rows, family.lane_count())
@@ -56,6 +57,7 @@ pub fn draw(edit frame: Frame, game: Game, family: Family, selected: Size) {
   draw_heading(edit frame, frame.rows - 4, "Generation {member.generation + 1}, with {descendants}")
   frame.put(1, frame.rows - 3, origin(game, selected), palette.plain)
   draw_color_key(edit frame, frame.rows - 2)
+  if game.hall.dignitary_count() > 0 { frame.append("  ★ = cracked", palette.plain) }
 }
 
 // The heights of the map and the close-up, for a tree that's `lanes` tall.
@@ -125,6 +127,15 @@ fn epitaph(game: Game, outcome: Outcome) -> Text {
   }
 }
 
+// Tells a survivor why they haven't won.
+fn missed(game: Game) -> Text? {
+  // A survivor hears of it just when it has cost them the win.
+  claim (result is not none) == (game.outcome() == :survived and not game.is_won())
+
+  if game.outcome() != :survived or game.is_won() { return none }
+  "But {game.hall.seating.mention_all(game.hall.straight_faces())} kept a straight face."
+}
+
 // Returns none in a single game, which has nobody to crack.
 pub fn cracks(game: Game) -> Text? {
   total = game.hall.dignitary_count()
@@ -135,13 +146,14 @@ pub fn cracks(game: Game) -> Text? {
 fn totals(game: Game, family: Family) -> Text {
   laughs = game.hall.laughs
   guests = Set.of(laughs.map(laugh => laugh.seat))
-  parts = [
+  var parts: List<Text> = [
     "Score {game.score.with_commas()}",
     laughs.size.with_noun("laugh", "laughs"),
     guests.size.with_noun("guest", "guests"),
     family.generation_count().with_noun("generation", "generations"),
   ]
 
+  if cracks(game) is some(count) { parts.push(count) }
   parts.join("  ·  ")
 }
 

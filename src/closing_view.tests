@@ -2,6 +2,7 @@ import random
 import ./bots { Move }
 import ./fixtures { seating_with }
 import ./hall { Hall, Laugh }
+import ./winners
 
 fn screen(game: Game, family: Family, selected: Size) -> Text {
   var frame = Frame.new((80, 24))
@@ -243,4 +244,46 @@ test "the closing words fit on the screen, with any rank and in any part" {
     expect "It was last heard during {title}. {lament}".size <= 78
     expect "The usher {disgrace} during {title}.".size <= 78
   }
+}
+
+test "the map has a star for each crack, at the dignitary's first laugh" {
+  game = winners.win(each(Ceremony.all))
+  (laughs, guests) = (game.hall.laughs, game.hall.seating.guests)
+  family = Family.new(laughs)
+  var frame = Frame.new((120, 60))
+  draw(edit frame, game, family, 0)
+
+  var firsts = List<(Int, Int)>(), stars = List<(Int, Int)>()
+  for seat, guest in guests {
+    if not guest.is_dignitary { continue }
+    first = laughs.find_where(laugh => laugh.seat == seat) else panic("a winner cracks them all")
+    firsts.push((family.members[first].generation, family.members[first].lane))
+  }
+
+  cells = Pane.new(frame, "The family tree").cells
+  for y, line in cells {
+    for x, cell in line {
+      if cell == '★' { stars.push((x, y)) }
+    }
+  }
+
+  expect stars.sorted() == firsts.sorted()
+  expect cells.sum(line => line.count(cell => cell is '•' | '┬' | '★')) == laughs.size
+}
+
+test "the key explains the star, and the totals count the cracks, only on tour" {
+  (toured, single) = (winners.win(:wedding), bots.game_ending_in(:survived))
+  text = screen(toured, Family.new(toured.hall.laughs), 0)
+  expect text.lines()[22].trim_end().ends_with("silence  ★ = cracked")
+  expect text.lines()[2].contains("generations  ·  Cracked 2/2") and text.lines()[3].is_blank()
+
+  single_text = screen(single, Family.new(single.hall.laughs), 0)
+  expect not single_text.contains(each("★", "Cracked", "straight face"))
+}
+
+test "a survivor is told who kept a straight face" {
+  game = bots.wedding_that_misses_the_vicar()
+  text = screen(game, Family.new(game.hall.laughs), 0)
+  expect text.lines()[0].trim() == "THE GIGGLE LIVES!"
+  expect text.lines()[3].trim() == "But the Vicar kept a straight face."
 }

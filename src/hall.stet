@@ -155,6 +155,12 @@ pub fn Hall.straight_faces(self) -> List<Seat> {
   seats
 }
 
+// A dignitary cracks with their first laugh.
+pub fn Hall.is_crack(self, index: Size) -> Bool {
+  seat = @laughs[index].seat
+  @seating.guests[seat].is_dignitary and not @laughs[..index].any(earlier => earlier.seat == seat)
+}
+
 // The figures of NOTES.md. They're kept apart from Stage's table so that they can check it.
 spec fn loudness(mood: Mood) -> Int {
   :giggling(giggle) = mood else return 0

@@ -40,17 +40,18 @@ pub fn draw(
     draw_fork(edit frame, family, member, x + zoom.fork, top, style)
     if zoom is :names and member.parent is not none { frame.put(x - 1, y, "─", style) }
 
+    is_crack = hall.is_crack(index)
     label = match zoom {
       :names => hall.seating.guests[laugh.seat].name
-      :map => "•"
+      :map => if is_crack { "★" } else { "•" }
     }
 
     sides = Direction.all.filter(side => is_past_edge(frame, side, x, y, label.char_count()))
     if not sides.is_empty() {
       out_of_view += 1
       sides_with_more.extend(sides)
-    } else if zoom is :names or member.children.size < 2 or index == selected {
-      // On the map, a fork stands for its laugh unless that's selected.
+    } else if zoom is :names or member.children.size < 2 or index == selected or is_crack {
+      // On the map, a fork stands for its laugh unless that's selected or a crack.
       frame.put(x, y, label, Style { ..style, reverse: index == selected })
     }
   }

@@ -1,7 +1,7 @@
 import random
 import ./bots
 import ./fixtures { seating_with }
-import ./seating { Direction, neighbor, seat_count }
+import ./seating { Direction, Seat, neighbor, seat_count }
 
 fn picture(hall: Hall, zoom: Zoom) -> List<Text> {
   family = Family.new(hall.laughs)
@@ -125,4 +125,25 @@ test "the selected laugh is always in view" {
       .flat_map(row => row.filter(run => run.style.reverse))
     expect runs.map(run => run.text) == [hall.seating.guests[laugh.seat].name]
   }
+}
+
+test "a star takes the place of a crack's fork, and the dignitary's next laugh has a dot" {
+  var hall = Hall.new(seating_with(dignitaries: [25]), 24)
+  for _ in 0..38 { hall.tick(0) }
+  expect hall.pass(24, 14, 0) and hall.play_trick(14, :nudge)
+  expect hall.pass(14, 15, 0) and hall.play_trick(15, :nudge)
+  for _ in 0..12 { hall.tick(0) }
+  expect hall.play_trick(24, :nudge)
+  for _ in 0..9 { hall.tick(0) }
+  expect hall.pass(25, 26, 0) and hall.pass(25, 35, 0)
+  expect picture(hall, :map) == ["┬••", "└★•", " └•"]
+
+  // The giggle goes around the hall for long enough that the dignitary recovers.
+  path: List<Seat> = [26, 27, 28, 18, 8, 7, 6, 16, 15, 25]
+  for step in 1..path.size {
+    for _ in 0..35 { hall.tick(0) }
+    expect hall.pass(path[step - 1], path[step], 0)
+  }
+
+  expect picture(hall, :map)[0] == "┬★••••••••••"
 }
