@@ -5,7 +5,7 @@ import ./game { Game }
 import ./seating { Direction, Seating }
 import ./tour { Tour }
 
-pub type Screen = title | card | playing | paused | closing(family: Family, selected: Size)
+pub type Screen = title | card | playing | paused | closing(family: Family, selected: Size) | total
 
 // `tour` is none in a single game.
 pub data App { seed: u32, game: Game, screen: Screen = :title, tour: Tour? = none }
@@ -27,6 +27,23 @@ pub fn App.play(edit self, seed: u32) {
   @seed = seed
   @game = if @tour is none { Game.new(plan) } else { Game.on_tour(plan, @game.ceremony) }
   @screen = :playing
+}
+
+pub fn App.can_move_on(self) -> Bool { @tour is not none and @game.is_won() }
+
+// Banks a win, and opens the next ceremony in the next hall, or else the total.
+pub fn App.move_on(edit self) {
+  claim if not (old @game).is_won() { identical(self, old self) }
+
+  edit tour = @tour else return
+  if not tour.bank(@game) { return }
+  if tour.current is some(next) {
+    @seed = @seed +% 1
+    @game = Game.on_tour(Seating.new(@seed), next)
+    @screen = :card
+  } else {
+    @screen = :total
+  }
 }
 
 pub fn App.show_family_tree(edit self) { @screen = :closing(Family.new(@game.hall.laughs), 0) }

@@ -35,6 +35,7 @@ pub fn show(edit app: App) {
         :paused => show_help(edit app, "PAUSED   space go on   q quit")
         :playing => show_ceremony(edit app)
         :closing(_, _) => show_closing(edit app)
+        :total => show_total(edit app)
       }
     }
   })
@@ -91,11 +92,19 @@ fn show_ceremony(edit app: App) {
 fn show_closing(edit app: App) {
   if pressed_direction() is some(direction) { app.select_relative(direction) }
   if is_letter_pressed('r') { app.play(app.seed) }
-  if is_letter_pressed('n') { app.play(app.seed +% 1) }  // Any other seed will do.
+  if is_letter_pressed('n') { app.play(app.seed +% 1) }
   if app.tour is none { offer_tour(edit app) }
+  if app.can_move_on() and ui.is_pressed(:enter) { app.move_on() }
 
   :closing(family, selected) = app.screen else return
-  way_on = if app.tour is none { "t tour   " } else { "" }
+  way_on = if app.tour is none {
+    "t tour   "
+  } else if app.can_move_on() {
+    "enter go on   "
+  } else {
+    ""
+  }
+
   ui.canvas((edit window) => {
     closing_view.draw(edit window, app.game, family, selected)
     draw_keys(
@@ -103,6 +112,17 @@ fn show_closing(edit app: App) {
       "arrows explore   r replay hall {app.seed}   n new hall   {way_on}q quit",
     )
   })
+}
+
+fn show_total(edit app: App) {
+  offer_tour(edit app)
+
+  :total = app.screen else return
+  tour = app.tour else panic("only a tour has a total")
+  page(
+    "t new tour in hall {app.seed}   q quit",
+    (edit frame) => tour_view.draw_total(edit frame, tour),
+  )
 }
 
 // A capital counts too, so that the keys work with Caps Lock on.

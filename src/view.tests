@@ -3,8 +3,10 @@ import ./bots
 import ./ceremony { Ceremony }
 import ./fixtures { seating_with }
 import ./game { Game, Outcome }
+import ./winners
 
 const right = "\x1b[C"
+const enter = "\r"
 
 type Player { app: App, session: ui.Session, screen: Text = "" }
 
@@ -367,7 +369,7 @@ test "with Caps Lock on, L hops, S stifles and P pauses" {
   expect player.sees("PAUSED")
 }
 
-type Scene = title | card | playing | paused | last_look | closing | too_small
+type Scene = title | card | playing | paused | last_look | closing | won | total | too_small
 
 fn Player.at(scene: Scene) -> Player {
   var player = Player.new()
@@ -381,6 +383,12 @@ fn Player.at(scene: Scene) -> Player {
     :closing => {
       player = Player.at_the_close_of(tall_game)
       player.press(right)
+    }
+    :won | :total => {
+      player.app = App { ..App.on_tour(7, :funeral), game: winners.win(:funeral) }
+      player.app.show_family_tree()
+      player.look()
+      if scene is :total { player.press(enter) }
     }
     :too_small => player.resize((40, 10))
   }
@@ -448,7 +456,7 @@ test "t starts the tour in this hall, from the title or a single game's closing 
 }
 
 test "t does nothing during a game or a tour" {
-  var player = Player.at(each(:card, :playing, :paused, :last_look))
+  var player = Player.at(each(:card, :playing, :paused, :last_look, :won))
   before = player.app
   player.press("t")
   expect player.app == before and not player.sees("t tour")
@@ -461,7 +469,7 @@ test "a card names its ceremony and dignitaries, explains cracking and waits for
     (:funeral, ["The President's Funeral", "the Widow", "the Judge (row 3, seat 10)", "the Duke"]),
   )
   var player = Player.on_tour(5, ceremony)
-  player.press("\rplsrn")
+  player.press("{enter}plsrn")
   player.wait(30)
   expect names.all(name => player.sees(name)) and player.is_told_how_to_crack()
   expect player.app == App.on_tour(5, ceremony)
@@ -489,4 +497,112 @@ test "on tour, r and n replay this ceremony at once, in the same hall or the nex
   (key, seed) = each(("tr", u32(5)), ("tn", u32(6)))
   player.press(key)
   expect player.app == App { ..App.on_tour(seed, :wedding), screen: :playing }
+}
+
+// Presses the ticket's keys for this ceremony, from its first beat to its closing screen.
+fn Player.win(edit self) {
+  for key in winners.winning_keys(@app.game.ceremony).chars {
+    @wait(5)
+    if key != '.' {
+      @press(if key == '_' { " " } else { "{key}" })
+    }
+  }
+
+  @wait_for_the_close()
+}
+
+// The lines of the total's screen that have a score, with single spaces.
+fn Player.scores(self) -> List<Text> {
+  @screen.lines().filter(line => line.contains(",")).map(line => line.words().list().join(" "))
+}
+
+test "a whole tour banks each ceremony once, however often the wedding is replayed" {
+  set_time_limit(120s)
+  var player = Player.on_tour(5, :awards)
+  player.press(" ")
+  player.win()
+  expect player.sees("Score 10,845  ·  67 laughs") and player.sees("enter go on")
+  player.press(enter)
+  expect player.sees("Gerald's Wedding") and player.sees("2 of 3, in hall 6")
+  player.press(" ")
+  expect player.sees("2:00 to go")
+  player.win()
+  if each(false, true) {
+    player.press("r")
+    player.wait_for_the_close()
+    player.press(enter)
+    expect player.sees("THE GIGGLE HAS DIED OUT") and not player.sees("enter")
+    player.press("r")
+    player.win()
+  }
+
+  expect player.sees("Score 10,679  ·  54 laughs")
+  player.press("{enter}{enter} ")
+  expect player.sees("2:16 to go") and player.app.seed == 7
+  player.win()
+  expect player.sees("Score 10,889  ·  57 laughs")
+  player.press("{enter}{enter}rn ")
+  expect player.scores() == [
+    "The 94th Awards for Excellence in Drainage 10,845",
+    "Gerald's Wedding 10,679",
+    "The President's Funeral 10,889",
+    "Total 32,413",
+  ]
+}
+
+test "a tour that opens at the funeral ends with one score, and t then starts afresh" {
+  set_time_limit(120s)
+  var player = Player.on_tour(7, :funeral)
+  player.press(" ")
+  player.win()
+  player.press(enter)
+  expect player.scores() == ["The President's Funeral 10,889", "Total 10,889"]
+  expect player.sees("t new tour in hall 7")
+  player.press("t")
+  expect player.app == App.on_tour(7, :awards)
+}
+
+test "n keeps what's banked, and the next ceremony follows the hall that was won" {
+  var player = Player.on_tour(5, :awards)
+  for ceremony in [Ceremony.awards, :wedding] {
+    player.press(" ")
+    player.wait_for_the_close()
+    player.press("n")
+    player.app.game = winners.win(ceremony)
+    player.wait_for_the_close()
+    player.press(enter)
+  }
+
+  expect player.sees("3 of 3, in hall 9") and player.app.tour?.total() == 10_845 + 10_679
+}
+
+test "Enter does nothing, and isn't offered, after a missed dignitary or a single game's win" {
+  var player = Player.on_tour(6, :wedding)
+  is_on_tour = each(true, false)
+  if is_on_tour {
+    player.app.game = bots.wedding_that_misses_the_vicar()
+  } else {
+    player.app = App { seed: 6, game: bots.game_ending_in(:survived) }
+  }
+
+  player.press(" ")
+  expect player.sees("THE GIGGLE LIVES!")
+  player.wait_for_the_close()
+  before = player.app
+  player.press(enter)
+  expect player.app == before and player.sees("THE GIGGLE LIVES!")
+  expect player.sees("the Vicar kept a straight face") == is_on_tour
+  expect not player.screen.lower_ascii().contains("enter")
+}
+
+test "the keys fit under a win in the last hall, and the hall after it is 0" {
+  var player = Player.on_tour(4_294_967_295, :awards)
+  player.app.game = winners.win(:awards)
+  player.press(" ")
+  player.wait_for_the_close()
+  expect player.sees(
+    " arrows explore   r replay hall 4294967295   n new hall   enter go on   q quit"
+  )
+  player.press(enter)
+  expect player.sees("2 of 3, in hall 0")
 }
