@@ -606,3 +606,131 @@ test "the keys fit under a win in the last hall, and the hall after it is 0" {
   player.press(enter)
   expect player.sees("2 of 3, in hall 0")
 }
+
+fn Player.until(edit self, beat: Int) { @wait(beat - @app.game.now) }
+
+// Presses each of the keys just after its beat.
+fn Player.follow(edit self, moves: [(Int, Str)]) {
+  for (beat, keys) in moves {
+    @until(beat)
+    @press(keys)
+  }
+}
+
+fn Player.before_the_mayor() -> Player {
+  var player = Player.on_tour(5, :awards)
+  player.press(" ")
+  player
+}
+
+fn Player.after_the_approach() -> Player {
+  var player = Player.before_the_mayor()
+  player.follow([(10, "k"), (20, "k"), (30, "l")])
+  expect player.sees("»Gus«")
+  player
+}
+
+fn Player.diamonds_at(edit self, beat: Int) -> Size {
+  @until(beat)
+  @screen.count("♦")
+}
+
+fn Player.dies_out_at(edit self, beat: Int) -> Bool {
+  @until(beat - 1)
+  was_alive = not @sees("THE GIGGLE HAS DIED OUT")
+  @wait(1)
+  was_alive and @sees("THE GIGGLE HAS DIED OUT")
+}
+
+fn Player.select_the_star(edit self) {
+  hall = @app.game.hall
+  crack = hall.laughs.find_where(laugh => laugh.seat == 6) else panic("the Mayor never laughed")
+  if edit @app.screen is :closing(_, selected) { selected = crack }
+  @look()
+}
+
+test "three bursts crack the Mayor, who pays, is loud and has a star on the map" {
+  var player = Player.after_the_approach()
+  player.follow([(40, "l")])
+  expect player.sees("»Gus«")
+  expect player.sees("The Mayor is too dignified to hop to. Burst beside them until they crack.")
+  expect player.diamonds_at(68) == 3 and player.sees("Gus is laughing out loud")
+  expect player.diamonds_at(69) == 2
+  player.follow([(85, " ")])
+  expect player.diamonds_at(86) == 1
+  player.follow([(90, "j"), (100, "l"), (125, " ")])
+  expect player.sees("Score 427 ") and player.sees("Cracked 0/1")
+  expect player.diamonds_at(126) == 0 and player.sees("<o~o>")
+  expect player.sees("Score 1,431 ") and player.sees(" 13/14") and player.sees("Cracked 1/1")
+  expect player.sees("You've cracked the Mayor! +1,000")
+  player.until(134)
+  expect player.sees("<^u^>") and player.sees(" 18/14")
+  expect player.dies_out_at(196)
+
+  player.wait_for_the_close()
+  expect player.sees("Score 1,575  ·  8 laughs")
+  expect player.sections()[0].1.sum(line => line.count("★")) == 1
+  player.select_the_star()
+  expect player.render().runs().any(row => row.any(run => run.text == "★" and run.style.reverse))
+  expect player.sees("The Mayor caught it from Nigel, 0:12 in")
+  before = player.app
+  player.press(enter)
+  expect player.app == before and not player.sees("enter") and not player.sees("straight face")
+}
+
+test "the Mayor has all three back ten seconds after the latest loss" {
+  var player = Player.after_the_approach()
+  player.follow([(40, "l"), (85, " "), (90, "j"), (130, "l"), (140, "s")])
+  expect player.diamonds_at(185) == 1 and player.diamonds_at(186) == 3
+  expect player.dies_out_at(195) and player.sees("Score 504 ")
+}
+
+test "a burst that becomes a snort before a beat has passed takes nothing from the Mayor" {
+  var player = Player.after_the_approach()
+  player.follow([(50, " s")])
+  expect player.sees("Gus was stifled too late")
+  while player.app.game.outcome() is none {
+    expect player.diamonds_at(player.app.game.now + 1) == 3
+  }
+}
+
+test "Gus and Nigel burst together and crack the Mayor, whose one source is Gus" {
+  var player = Player.after_the_approach()
+  player.follow([(40, "j"), (50, "l")])
+  expect player.diamonds_at(69) == 2
+  player.follow([(88, "hk ")])
+  expect player.sees("Score 391 ")
+  expect player.diamonds_at(89) == 0 and player.sees("Score 896 ")
+  player.wait_for_the_close()
+  player.select_the_star()
+  expect player.sees("The Mayor caught it from Gus")
+  expect player.app.game.hall.laughs.count(laugh => laugh.seat == 6) == 1
+}
+
+test "the usher turns the Mayor stony, with all three" {
+  var player = Player.before_the_mayor()
+  player.follow([(10, "l"), (30, "l"), (40, "k"), (60, "l"), (70, "k")])
+  expect player.diamonds_at(79) == 2
+  player.follow([(80, "l"), (90, "l"), (100, "j")])
+  expect player.diamonds_at(109) == 1
+  player.follow([(110, "j"), (120, "j")])
+  expect player.diamonds_at(122) == 1 and player.diamonds_at(123) == 3
+  expect player.sees("along row 1") and player.sees("<-_->")
+  expect player.dies_out_at(208) and player.sees("Score 736 ") and player.sees("Cracked 0/1")
+}
+
+test "the single game in hall 5 has no dignitary and scores as before, and T then opens the tour" {
+  var player = Player.new()
+  player.app = App.new(5)
+  player.press(" ")
+  expect player.sees("Percy") and not player.sees(each("<o_o>", "♦", "Cracked"))
+  for key in tall_game.hops.chars {
+    player.wait(tall_game.pace)
+    player.press("{key}")
+  }
+
+  player.wait_for_the_close()
+  expect player.sees("Score 1,311 ")
+  player.press("T")
+  expect player.sees("Awards for Excellence in Drainage") and player.sees("1 of 3, in hall 5")
+}
