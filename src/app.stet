@@ -35,6 +35,11 @@ pub fn App.can_move_on(self) -> Bool { @tour is not none and @game.is_won() }
 pub fn App.move_on(edit self) {
   claim if not (old @game).is_won() { identical(self, old self) }
 
+  // The ceremony that opens is the one that the tour has to win next, and it starts from nothing.
+  claim if @screen is :card and old @screen is not :card {
+    @tour?.current == @game.ceremony and @game.now == 0 and @game.score == 0
+  }
+
   edit tour = @tour else return
   if not tour.bank(@game) { return }
   if tour.current is some(next) {

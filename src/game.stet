@@ -1,9 +1,9 @@
 // One ceremony, from the first quiver to its outcome. This module knows nothing about the screen.
 import ./ceremony { Beat, Ceremony, Part, beats_per_second }
 import ./hall {
-  Hall, cracks_are_final, dates_new_laughs, giggles_end_in_stone, has_just_cracked,
-  keeps_the_record, records_each_new_giggle, recovers_by, sources_were_giggling,
-  spares_the_recovering, spreads_by_bursts, wears_down_dignitaries,
+  Composures, Hall, cracks_are_final, dates_new_laughs, giggles_end_in_stone, keeps_the_record,
+  records_each_new_giggle, recovers_by, sources_were_giggling, spares_the_recovering,
+  spreads_by_bursts, wears_down_dignitaries,
 }
 import ./mood { Mood, Trick, longest_remaining, recovery_time }
 import ./seating { Direction, Seat, Seating, distance, neighbor, row_of, seat_count }
@@ -274,9 +274,23 @@ fn Game.points_for_this_beat(self) -> Int {
   if gigglers >= 2 and @hall.noise() <= part.cover { gigglers * part.kind.daring } else { 0 }
 }
 
-spec fn crack_count(was: Hall, now: Hall) -> Int {
-  range_list(0, seat_count)
-    .count(seat => 0 <= seat < seat_count and has_just_cracked(was, now, seat))
+// How many dignitaries have lost the last of their composure, in the seats before `end`.
+spec fn crack_count(was: Composures, now: Composures, end: Int) -> Int {
+  range_list(0, end)
+    .count(seat => 0 <= seat < seat_count and was[seat] is not none and now[seat] is none)
+}
+
+fn newly_cracked(was: Composures, now: Composures) -> List<Seat> {
+  claim result.size == crack_count(was, now, seat_count)
+
+  var seats = List<Seat>()
+  for seat in 0..seat_count {
+    invariant seats.size == crack_count(was, now, seat)
+
+    if was[seat] is not none and now[seat] is none { seats.push(seat) }
+  }
+
+  seats
 }
 
 // Lets one beat go by. The usher judges the noise that the player has just seen on the screen.
@@ -290,7 +304,8 @@ pub fn Game.tick(edit self) {
     @score
       == old @score
         + (old self).points_for_this_beat()
-        + 500 * crack_count(old @hall, @hall) * @part().kind.daring
+        + 500 * crack_count((old @hall).composures, @hall.composures, seat_count)
+          * @part().kind.daring
   }
 
   // A gaffe that has paid stays used until it's over.
@@ -349,7 +364,7 @@ pub fn Game.tick(edit self) {
   @now += 1
   @breath = min(@breath + 1, full_breath)
   if not @ceremony.is_funny(@now) { @has_used_gaffe = false }
-  composed = @hall.straight_faces()
+  composures = @hall.composures
   @hall.tick(@now, hushed_row: if has_arrived { row } else { none })
   if @hall.moods[@host] is not :giggling(_) and nearest_giggler(@hall, @host) is some(refuge) {
     @host = refuge
@@ -358,7 +373,7 @@ pub fn Game.tick(edit self) {
 
   if has_arrived { @tell(:hushed(row)) }
 
-  cracked = composed.filter(seat => @hall.composures[seat] is none)
+  cracked = newly_cracked(composures, @hall.composures)
   if not cracked.is_empty() {
     bonus = points_per_crack * cracked.size * @part().kind.daring
     @score += bonus

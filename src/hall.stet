@@ -7,10 +7,13 @@ import ./seating { Direction, Seat, Seating, distance, neighbor, row_count, row_
 // `source` is the position in the record of the laugh that caused this one.
 pub data Laugh { seat: Seat, began: Beat, source: Size? }
 
+// Only a dignitary who hasn't cracked has any.
+pub type Composures = [Composure?; seat_count]
+
 pub type Hall {
   pub readonly seating: Seating,
   pub readonly moods: [Mood; seat_count],
-  pub readonly composures: [Composure?; seat_count],  // of the dignitaries who haven't cracked
+  pub readonly composures: Composures,
   pub readonly laughs: List<Laugh>,
 }
   // The record is one tree: each laugh but the first has a source, which is an earlier laugh.
@@ -129,7 +132,7 @@ pub fn Hall.new(take seating: Seating, first: Seat) -> Hall {
     if seating.guests[seat].is_dignitary { result.composures[seat]?.left == 3 }
   }
 
-  var composures: [Composure?; seat_count] = [none; seat_count]
+  var composures: Composures = [none; seat_count]
   for seat in 0..seat_count {
     if seating.guests[seat].is_dignitary { composures[seat] = Composure {} }
   }
@@ -311,7 +314,7 @@ pub spec fn wears_down_dignitaries(was: Hall, now: Hall, hushed_row: Int?) -> Bo
   }
 }
 
-pub spec fn has_just_cracked(was: Hall, now: Hall, seat: Seat) -> Bool {
+spec fn has_just_cracked(was: Hall, now: Hall, seat: Seat) -> Bool {
   was.composures[seat] is not none and now.composures[seat] is none
 }
 
@@ -360,6 +363,14 @@ pub fn Hall.tick(edit self, now: Beat, hushed_row: Int? = none) {
       every from in 0..seat_count {
         if sets_off(old self, from, done, hushed_row) { @moods[done] is :giggling(_) }
       }
+    }
+
+    // Each new laugh so far has a cause.
+    invariant every index in (old @laughs).size..@laughs.size {
+      @laughs[index].source is some(cause)
+        and cause < (old @laughs).size
+        and (sets_off(old self, (old @laughs)[cause].seat, @laughs[index].seat, hushed_row)
+          or shakes(old self, (old @laughs)[cause].seat, @laughs[index].seat, hushed_row))
     }
 
     var culprit: Seat? = none

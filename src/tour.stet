@@ -34,14 +34,12 @@ pub fn Tour.bank(edit self, game: Game) -> Bool {
     identical(self, old self)
   }
 
+  claim @total() == (old self).total() + if result { game.score } else { 0 }
+
   if not game.is_won() or @current != game.ceremony { return false }
   @banked.push(Win { ceremony: game.ceremony, score: game.score })
   @current = Ceremony.all.get(Int(game.ceremony) + 1)
   true
 }
 
-pub fn Tour.total(self) -> Int {
-  claim result == @banked.sum(win => win.score)
-
-  @banked.sum(win => win.score)
-}
+pub fn Tour.total(self) -> Int { @banked.sum(win => win.score) }
