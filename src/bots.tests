@@ -1,5 +1,6 @@
 // Scripted players, which keep the game's balance in check and make long games for other tests.
 import random
+import ./ceremony { Ceremony }
 import ./game { Game, Outcome }
 import ./mood { Trick }
 import ./seating { Direction, Seating, neighbor }
@@ -37,7 +38,11 @@ pub fn watch(bot: Bot, seed: Int, look: fn(Game)) -> Game {
   watch_from(Game.new(Seating.new(seed)), bot, seed, look)
 }
 
-pub fn watch_from(take game: Game, bot: Bot, seed: Int, look: fn(Game)) -> Game {
+pub fn watch_on_tour(ceremony: Ceremony, bot: Bot, seed: Int, look: fn(Game)) -> Game {
+  watch_from(Game.on_tour(Seating.new(seed), ceremony), bot, seed, look)
+}
+
+fn watch_from(take game: Game, bot: Bot, seed: Int, look: fn(Game)) -> Game {
   var rng = random.new(seed)
   while game.outcome() is none {
     move = match bot {
@@ -69,7 +74,7 @@ pub fn game_ending_in(outcome: Outcome) -> Game {
 // A game that reaches the end of the wedding with only the Aunt cracked.
 pub fn wedding_that_misses_the_vicar() -> Game {
   for seed in 0..200 {
-    game = watch_from(Game.on_tour(Seating.new(seed), :wedding), :careful, seed, _ => {})
+    game = watch_on_tour(:wedding, :careful, seed, _ => {})
     if game.outcome() == :survived and game.hall.straight_faces() == [2] { return game }
   }
 

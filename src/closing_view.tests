@@ -287,3 +287,29 @@ test "a survivor is told who kept a straight face" {
   expect text.lines()[0].trim() == "THE GIGGLE LIVES!"
   expect text.lines()[3].trim() == "But the Vicar kept a straight face."
 }
+
+test "on tour, every laugh is on the map or in its count, with its own part's color and caption" (
+  ceremony: Ceremony,
+  bot: bots.Bot?,
+  seed: Int,
+) {
+  set_time_limit(120s)
+  game = bot.map(player => bots.watch_on_tour(ceremony, player, seed, _ => {}))
+    else winners.win(ceremony)
+  family = Family.new(game.hall.laughs)
+  var rng = random.new(seed)
+  for _ in 0..8 {
+    selected = rng.below(game.hall.laughs.size)
+    var frame =
+      Frame.new(if rng.chance(0.5) { (80, 24) } else { (80 + rng.below(50), 24 + rng.below(20)) })
+    draw(edit frame, game, family, selected)
+    map = Pane.new(frame, "The family tree")
+    drawn = map.cells.sum(line => line.count(cell => cell is '•' | '┬' | '★'))
+    expect map.heading == map_heading(family.members.size - drawn)
+
+    part = ceremony.part_at(game.hall.laughs[selected].began)
+    highlights = frame.runs().flat_map(row => row.filter(run => run.style.reverse))
+    expect highlights.all(run => run.style.color == palette.color_of(part.kind))
+    if selected > 0 { expect frame.text().contains(" in, during {part.title}.") }
+  }
+}

@@ -1,5 +1,7 @@
 import ./bots
+import ./ceremony { Ceremony }
 import ./fixtures { seating_with }
+import ./winners
 
 // The places and the faces here are written out, so that they can check the drawing code's.
 type Picture { lines: List<List<Char>> }
@@ -127,4 +129,18 @@ test "a dignitary's composure is over their head until they crack" {
   }
 
   expect Picture.new(game).near(25, 0, 0, 5) == "<o~o>"
+}
+
+test "throughout a tour, each seat shows its guest's mood, and only composure is shown as diamonds" {
+  set_time_limit(120s)
+  ceremony = each(Ceremony.all)
+  _ = winners.watch(ceremony, winners.winning_keys(ceremony), game => {
+    if game.now % 5 != 0 { return }
+    picture = Picture.new(game)
+    for seat, guest in game.hall.seating.guests {
+      expect faces_for(game.hall.moods[seat]).has(picture.near(seat, 1, 0, 3))
+      expect (picture.near(seat, 0, 0, 1) == "<") == guest.is_dignitary
+      expect picture.near(seat, 0, -1, 7).count("♦") == (game.hall.composures[seat]?.left else 0)
+    }
+  })
 }

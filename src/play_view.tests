@@ -2,6 +2,7 @@ import ./bots { Bot, Move }
 import ./fixtures { seating_with }
 import ./mood { Trick }
 import ./seating { Seat }
+import ./winners
 
 fn screen(game: Game) -> List<Text> {
   var frame = Frame.new((80, 24))
@@ -124,11 +125,15 @@ fn expect_true_news(game: Game) {
   news = lines[22].trim()
   if news == "You're out of breath." { expect lines[21].contains("○○○○") }
   for seat, guest in game.hall.seating.guests {
-    if news == "You live on in {guest.name}." { expect seat == game.host }
+    if news == "You live on in {guest.mention()}." { expect seat == game.host }
 
-    words = news.strip_prefix(guest.name) else continue
+    words = news.strip_prefix(guest.subject()) else continue
     feeling = game.hall.moods[seat]
     if words.contains("is stony") { expect feeling is :stony(_) }
+    if words.contains("too dignified") {
+      expect not game.hall.laughs.any(laugh => laugh.seat == seat)
+    }
+
     if words.contains("too faint") { expect feeling.giggle()?.stage.is_catching == false }
     if words.contains("can't be nudged") { expect not would_work(game, seat, :nudge) }
     if words.contains("nothing left to stifle") { expect not would_work(game, seat, :stifle) }
@@ -144,16 +149,25 @@ test "whenever a key is pressed, its news appears at once, and is true for as lo
   delay: Delay,
 ) {
   set_time_limit(120s)
-  _ = bots.watch(bot, seed, game => {
-    var later = copy game
-    bots.make_move(edit later, move)
-    if later.news is some((news, _)) and later.news != game.news {
-      expect screen(later)[22].trim() == report(later, news)
-    }
+  _ = bots.watch(bot, seed, game => expect_news_of(game, move, delay))
+}
 
-    for _ in 0..delay { later.tick() }
-    expect_true_news(later)
+test "the news is as prompt and as true on tour" (ceremony: Ceremony, move: Move, delay: Delay) {
+  set_time_limit(120s)
+  _ = winners.watch(ceremony, winners.winning_keys(ceremony), game => {
+    if game.now % 10 == 0 { expect_news_of(game, move, delay) }
   })
+}
+
+fn expect_news_of(game: Game, move: Move, delay: Delay) {
+  var later = copy game
+  bots.make_move(edit later, move)
+  if later.news is some((news, _)) and later.news != game.news {
+    expect screen(later)[22].trim() == report(later, news)
+  }
+
+  for _ in 0..delay { later.tick() }
+  expect_true_news(later)
 }
 
 test "a guest who has had their nudge isn't offered another" {
@@ -278,4 +292,20 @@ test "the hall counts the cracks on tour, even at the end, and never in a single
   }
 
   expect screen(game)[20].trim() == "Cracked 0/2" and screen(single)[20].is_blank()
+}
+
+test "throughout a tour, the screen has this ceremony's part, words, cover and count of cracks" {
+  set_time_limit(120s)
+  ceremony = each(Ceremony.all)
+  _ = winners.watch(ceremony, winners.winning_keys(ceremony), game => {
+    if game.now % 10 != 9 { return }
+    (lines, part, guests) = (screen(game), ceremony.part_at(game.now), game.hall.seating.guests)
+    expect lines[0].starts_with("  {part.title}  ")
+      and lines[1].contains(ceremony.words_at(game.now).trim())
+    expect lines[3].contains(" {game.hall.noise()}/{part.cover} ")
+
+    cracked =
+      Set.of(game.hall.laughs.map(laugh => laugh.seat)).count(seat => guests[seat].is_dignitary)
+    expect lines[20].trim() == "Cracked {cracked}/{Int(ceremony) + 1}"
+  })
 }

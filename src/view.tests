@@ -734,3 +734,43 @@ test "the single game in hall 5 has no dignitary and scores as before, and T the
   player.press("T")
   expect player.sees("Awards for Excellence in Drainage") and player.sees("1 of 3, in hall 5")
 }
+
+type TourStep = win | lose | press_enter | press_space | press_r | press_n | press_t | press_p
+type TourSteps = List<TourStep> where it.size <= 40
+
+test "whatever the player does, the tour banks just the wins that they leave by Enter" (
+  first: Ceremony,
+  steps: TourSteps,
+) {
+  set_time_limit(120s)
+  var player = Player.on_tour(5, first), next = Int(first), total = 0
+  for step in steps {
+    screen = player.app.screen
+    if step is :press_enter and screen is :closing(_, _) and player.sees("THE GIGGLE LIVES!") {
+      total += [10_845, 10_679, 10_889][next]
+      next += 1
+    }
+
+    if step is :press_t and screen is :total { (next, total) = (0, 0) }
+    match step {
+      :win | :lose => if screen is :card | :playing {
+        ceremony = player.app.game.ceremony
+        player.app.game = if step is :win {
+          winners.win(ceremony)
+        } else {
+          winners.play(ceremony, "")
+        }
+
+        player.app.show_family_tree()
+        player.look()
+      }
+      :press_enter => player.press(enter)
+      :press_space => player.press(" ")
+      :press_r | :press_n | :press_t | :press_p => player.press(step.name.last_bytes(1))
+    }
+
+    expect player.app.tour?.total() == total and player.sees("q quit")
+    expect (player.app.screen is :total) == (next == 3)
+    expect Int(player.app.game.ceremony) == min(next, 2)
+  }
+}

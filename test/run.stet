@@ -1,5 +1,5 @@
 // Types into the built program, PROGRAM, on a terminal of its own, and checks what it draws.
-// It plays one short game, from the title screen to the family tree.
+// It plays one short game, from the title screen to the family tree, and opens the tour.
 import exec
 import net
 import settings
@@ -36,6 +36,10 @@ fn main() {
   wait_for(terminal, edit screen, "is holding it in")
   wait_for(terminal, edit screen, "The family tree")
   wait_for(terminal, edit screen, "2 laughs")
+  terminal.add("t".bytes)
+  wait_for(terminal, edit screen, "the Mayor (row 1, seat 7)")
+  terminal.add(" ".bytes)
+  wait_for(terminal, edit screen, "♦♦♦")
   terminal.add("q".bytes)
 
   // Read to the end, since it can't end while the terminal's buffer is full.
