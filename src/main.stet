@@ -13,7 +13,7 @@ type CeremonyNumber = Int where 1 <= it <= 3
 // Nurse a giggle through a solemn ceremony.
 data Options {
   seed: u32?,             // play the seating plan that has this number
-  tour: CeremonyNumber?,  // open the tour at this ceremony, from 1 to 3
+  tour: CeremonyNumber?,  // open the tour at this ceremony
 }
 
 Options is cli.Cli { seed as "--seed N", tour as "--tour N" }
