@@ -28,7 +28,8 @@ These hold in a single game and on tour.
 - Only the seating plan is random.
 - When their guest turns stony, the player carries on in the nearest giggler, however far away.
 - A party has at most four guests, and only those of them who sit next to each other are friends.
-- If several friends burst at once, the source is the first of left, right, in front and behind.
+- If several friends burst at once, or several bursts crack a dignitary, the source is the first of left,
+  right, in front and behind.
 - A quiver or a wheeze makes 1 noise, a titter 2, a burst 4 and a snort 6. A snort doesn't set off friends.
 - A wheeze can't be stifled. No giggle lasts over 13.4 seconds.
 - The player has four breaths, and gets one back every two seconds. A trick that does nothing is free.
@@ -56,13 +57,12 @@ These hold in a single game and on tour.
 - A dignitary is never a honker, and the rest of the party that they displace stay as they were.
 - A burst takes a ♦ only on its first beat of setting off friends, so one that began while the dignitary
   was stony takes none, and one that's already under way is never the source of a crack.
-- All three ♦ return ten seconds after the latest loss, unless another goes on that very beat.
-- The usher's glare restores the composure of a dignitary who hasn't cracked, and never undoes a crack.
-  Nobody loses a ♦ while stony, or on the beat when he hushes them or the burster.
-- A crack is multiplied by the part in which its laugh begins. Its news names all who cracked on that
-  beat, and takes the place of any other news of that beat.
+- If a ♦ goes on the very beat when all three would return, they don't, and the ten seconds start again.
+- A crack's news names all who cracked on that beat, and takes the place of any other news of that beat.
 - A hop to a dignitary who hasn't cracked is refused for their dignity, even while they're stony.
 - On the map, a `★` takes the place of its laugh's dot or fork. A dignitary's later laughs have none.
-- Only Space leaves a ceremony's card. `t` does nothing during a tour, nor `r` and `n` at its total.
+- A survivor who missed some dignitaries still sees "THE GIGGLE LIVES!", and is told who kept a straight face.
+- Each ceremony of the tour opens on a card, and only Space begins it. At the total, `t` starts a fresh
+  tour, and `r` and `n` do nothing. `t` does nothing elsewhere on tour.
 - The hall after 4294967295 is 0.
 - Nothing is saved when the program ends.
