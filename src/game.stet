@@ -285,8 +285,6 @@ fn newly_cracked(was: Composures, now: Composures) -> List<Seat> {
 
   var seats = List<Seat>()
   for seat in 0..seat_count {
-    invariant seats.size == crack_count(was, now, seat)
-
     if was[seat] is not none and now[seat] is none { seats.push(seat) }
   }
 

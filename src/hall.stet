@@ -399,6 +399,17 @@ fn wear_down(
   seat: Seat,
   hushed_row: Int?,
 ) -> (Composure?, Seat?) {
+  // Only a crack has a culprit, who is a neighbor at the start of a burst and clear of the glare.
+  claim (result.0 is none) == (result.1 is not none)
+  claim if result.1 is some(from) {
+    distance(from, seat) == 1
+      and moods[from] is :giggling(heard)
+      and heard.is_starting_to_burst()
+      and moods[seat] is :calm
+      and hushed_row != row_of(from)
+      and hushed_row != row_of(seat)
+  }
+
   if hushed_row == row_of(seat) { return (Composure {}, none) }
 
   var bursters = List<Seat>()
