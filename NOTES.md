@@ -1,9 +1,10 @@
 # Notes
 
 ## Open questions
-- Should `r` and `n` show the ceremony's card again on tour? They don't: they begin at once, as in a
-  single game, since the ticket's case 6 presses no Space after `r`.
-- Which hall should the fresh tour after the total begin in? It's the funeral's, as the current hall.
+- Should `w` work when the selected laugh is a dignitary's? It isn't offered there, and does nothing.
+  The ticket says "the guest whose laugh is selected", but a dignitary who opened a game would giggle
+  without having lost any composure, which rule 9 forbids. To allow it, that rule needs an exception,
+  which says whether they count as cracked and whether they pay.
 
 ## Rules that must always hold
 These hold in a single game and on tour.
@@ -18,10 +19,13 @@ These hold in a single game and on tour.
 6. Every laugh is either on the map or in its count of those out of view, at any window size and
    whichever laugh is selected.
 7. The close-up never shows part of a name, and the strip never shows part of a word or a number.
-8. The same seed and the same moves at the same beats give the same game and score, from one version
-   to the next too.
+8. The same seed, the same first guest and the same moves at the same beats give the same game and
+   score, from one version to the next too.
 9. A dignitary never giggles before losing all their composure, and pays only once in a ceremony.
 10. The tour moves on only from a win, and its total counts each ceremony once.
+11. A game begun by `w` opens with just one laugh, in the guest whom the screen named. Every other game
+    opens in row 3, seat 5.
+12. `w` banks nothing, and loses nothing that's banked.
 
 ## Other rules
 - Time moves in beats of a tenth of a second. It stands still while the window is too small.
@@ -62,7 +66,10 @@ These hold in a single game and on tour.
 - A hop to a dignitary who hasn't cracked is refused for their dignity, even while they're stony.
 - On the map, a `★` takes the place of its laugh's dot or fork. A dignitary's later laughs have none.
 - A survivor who missed some dignitaries still sees "THE GIGGLE LIVES!", and is told who kept a straight face.
-- Each ceremony of the tour opens on a card, and only Space begins it. At the total, `t` starts a fresh
-  tour, and `r` and `n` do nothing. `t` does nothing elsewhere on tour.
+- Each ceremony of the tour opens on a card, and only Space begins it. A replay by `r`, `n` or `w` begins
+  at once, without the card.
+- At the total, `t` starts a fresh tour in the funeral's hall, and `r`, `n` and `w` do nothing. `t` does
+  nothing elsewhere on tour.
+- The offer of `w` ends the heading over the selected laugh's caption, since the line of keys can be full.
 - The hall after 4294967295 is 0.
 - Nothing is saved when the program ends.
