@@ -11,7 +11,7 @@ import ./usher { Usher }
 
 // The usher's last visit is an uproar.
 pub const max_visits = 3
-const first_seat = 24
+const usual_first_seat = 24  // row 3, seat 5
 
 // Breath comes back by one at each beat.
 pub const breath_per_trick = 20
@@ -131,8 +131,12 @@ spec fn soonest_calm(feeling: Mood) -> Int {
   }
 }
 
-pub fn Game.new(take plan: Seating, ceremony: Ceremony = :awards) -> Game {
-  Game { ceremony, hall: Hall.new(plan, first_seat), host: first_seat }
+pub fn Game.new(
+  take plan: Seating,
+  ceremony: Ceremony = :awards,
+  first: Seat = usual_first_seat,
+) -> Game {
+  Game { ceremony, hall: Hall.new(plan, first), host: first }
 }
 
 pub fn Game.on_tour(take plan: Seating, ceremony: Ceremony) -> Game {

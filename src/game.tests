@@ -22,6 +22,15 @@ test "a giggle that's left alone among strangers dies out, and time stops" {
   expect game.outcome() == :died_out and game.now == 70
 }
 
+test "a game can open in any guest, who has the only laugh and is the source of the next" {
+  first = each(0..seat_count)
+  var game = Game.new(seating_with(), first: first)
+  expect game.host == first and game.hall.giggler_count() == 1
+  game.dash([if first < 10 { :down } else { :up }])
+  expect game.hall.laughs.map(laugh => (laugh.seat, laugh.source))
+    == [(first, none), (if first < 10 { first + 10 } else { first - 10 }, some(0))]
+}
+
 test "a hop has to wait for the titter" {
   var game = Game.new(seating_with())
   game.hop(:right)
