@@ -29,6 +29,14 @@ pub fn App.play(edit self, seed: u32) {
   @screen = :playing
 }
 
+// Plays the same ceremony again in the same hall, from the guest whose laugh is selected.
+pub fn App.play_from_selected(edit self) {
+  :closing(_, selected) = @screen else return
+  first = @game.hall.starting_seat(selected) else return
+  @game = Game.new(@game.hall.seating, @game.ceremony, first)
+  @screen = :playing
+}
+
 pub fn App.can_move_on(self) -> Bool { @tour is not none and @game.is_won() }
 
 // Banks a win, and opens the next ceremony in the next hall, or else the total.

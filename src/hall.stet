@@ -164,6 +164,13 @@ pub fn Hall.is_crack(self, index: Size) -> Bool {
   @seating.guests[seat].is_dignitary and not @laughs[..index].any(earlier => earlier.seat == seat)
 }
 
+// The seat of the guest who had this laugh, if a new game could open in them. It can't in a
+// dignitary, who would be giggling before they had lost any composure.
+pub fn Hall.starting_seat(self, index: Size) -> Seat? {
+  seat = @laughs[index].seat
+  if @seating.guests[seat].is_dignitary { none } else { seat }
+}
+
 // The figures of NOTES.md. They're kept apart from Stage's table so that they can check it.
 spec fn loudness(mood: Mood) -> Int {
   :giggling(giggle) = mood else return 0

@@ -93,6 +93,7 @@ fn show_closing(edit app: App) {
   if pressed_direction() is some(direction) { app.select_relative(direction) }
   if is_letter_pressed('r') { app.play(app.seed) }
   if is_letter_pressed('n') { app.play(app.seed +% 1) }
+  if is_letter_pressed('w') { app.play_from_selected() }
   if app.tour is none { offer_tour(edit app) }
   if app.can_move_on() and ui.is_pressed(:enter) { app.move_on() }
 

@@ -642,11 +642,15 @@ fn Player.dies_out_at(edit self, beat: Int) -> Bool {
   was_alive and @sees("THE GIGGLE HAS DIED OUT")
 }
 
+fn Player.select(edit self, laugh: Size) {
+  if edit @app.screen is :closing(_, selected) { selected = laugh }
+  @look()
+}
+
 fn Player.select_the_star(edit self) {
   hall = @app.game.hall
   crack = hall.laughs.find_where(laugh => laugh.seat == 6) else panic("the Mayor never laughed")
-  if edit @app.screen is :closing(_, selected) { selected = crack }
-  @look()
+  @select(crack)
 }
 
 test "three bursts crack the Mayor, who pays, is loud and has a star on the map" {
@@ -719,17 +723,22 @@ test "the usher turns the Mayor stony, with all three" {
   expect player.dies_out_at(208) and player.sees("Score 736 ") and player.sees("Cracked 0/1")
 }
 
+// Follows the script from the game's first beat to its closing screen.
+fn Player.hop_through(edit self, script: Script) {
+  for key in script.hops.chars {
+    @wait(script.pace)
+    @press("{key}")
+  }
+
+  @wait_for_the_close()
+}
+
 test "the single game in hall 5 has no dignitary and scores as before, and T then opens the tour" {
   var player = Player.new()
   player.app = App.new(5)
   player.press(" ")
   expect player.sees("Percy") and not player.sees(each("<o_o>", "♦", "Cracked"))
-  for key in tall_game.hops.chars {
-    player.wait(tall_game.pace)
-    player.press("{key}")
-  }
-
-  player.wait_for_the_close()
+  player.hop_through(tall_game)
   expect player.sees("Score 1,311 ")
   player.press("T")
   expect player.sees("Awards for Excellence in Drainage") and player.sees("1 of 3, in hall 5")
@@ -772,5 +781,113 @@ test "whatever the player does, the tour banks just the wins that they leave by 
     expect player.app.tour?.total() == total and player.sees("q quit")
     expect (player.app.screen is :total) == (next == 3)
     expect Int(player.app.game.ceremony) == min(next, 2)
+  }
+}
+
+fn Player.offers(self, name: Str) -> Bool {
+  @screen.lines().any(line => line.trim_end().ends_with("┄ w start from {name}"))
+}
+
+fn Player.after_starting_from_boris() -> Player {
+  var player = Player.at_the_close_of(tall_game)
+  expect player.sees("Score 1,311 ") and player.offers("Maud")
+  player.press(right)
+  expect player.offers("Boris") and not player.offers("Maud")
+  player.press("w")
+  player
+}
+
+test "w starts the same hall afresh from the selected guest, who then started it all" {
+  var player = Player.after_starting_from_boris()
+  game = player.app.game
+  expect player.app.seed == 5 and game.hall.seating == App.new(5).game.hall.seating
+  expect game.host == 34 and player.sees("»Boris«") and player.sees("Boris is quivering")
+  expect game.hall.moods[24] is :calm and player.screen.count("o_o") == 49
+  expect player.sees("Score 0 ") and player.sees("Breath ●●●●") and player.sees("2:36 to go")
+  expect player.dies_out_at(187)
+
+  player.wait_for_the_close()
+  expect player.sees("Score 242  ·  4 laughs") and player.sees("Boris───Vera────Yuki────Omar")
+  expect player.sees("Boris started it all, and still can't say why.")
+}
+
+test "the choice lasts for one game, so only w starts from Boris again" {
+  var player = Player.after_starting_from_boris()
+  player.wait_for_the_close()
+  key = each("W", "r", "n", "t")
+  player.press(key)
+  match key {
+    "W" => {
+      expect player.sees("»Boris«")
+      player.wait_for_the_close()
+      expect player.sees("Score 242 ")
+    }
+    "r" => {
+      expect player.sees("»Maud«")
+      player.hop_through(tall_game)
+      expect player.sees("Score 1,311 ")
+    }
+    "n" => expect player.app.seed == 6 and player.app.game.host == 24 and player.sees("»Dot«")
+    else => expect player.app == App.on_tour(5, :awards) and player.app.game.host == 24
+  }
+}
+
+test "a honker who starts it is twice as loud from the first beat" {
+  var player = Player.at_the_close_of(tall_game)
+  player.press(right.repeat(5))
+  expect player.offers("Mabel")
+  player.press("w")
+  expect player.app.game.host == 12 and player.sees("»Mabel«") and player.sees(" 2/22")
+  expect player.dies_out_at(109) and player.app.game.hall.laughs[1].began == 39
+  player.wait_for_the_close()
+  player.press(right)
+  expect player.sees("Score 62  ·  2 laughs") and player.sees("Leila caught it from Mabel")
+}
+
+test "after any ending, w leaves nothing of the old game's clock, score, breath or usher" {
+  var player = Player.new()
+  player.app.game = bots.game_ending_in(each(Outcome.all))
+  player.wait_for_the_close()
+  plan = player.app.game.hall.seating
+  expect player.offers(plan.guests[24].name)
+  player.press("w")
+  expect player.app == App { seed: 7, game: Game.new(plan), screen: :playing }
+}
+
+test "w isn't offered, and does nothing, on any other screen" {
+  var player = Player.at(each(:title, :card, :playing, :paused, :last_look, :total))
+  before = player.app
+  player.press("w")
+  expect player.app == before and not player.sees("start from")
+}
+
+test "w does nothing while the window is too small to show its offer" {
+  var player = Player.at(:closing)
+  before = player.app
+  player.resize((79, 24))
+  player.press("w")
+  expect player.app == before and not player.sees("start from")
+}
+
+test "w starts from whoever it names, at every laugh of a tour but a dignitary's" {
+  set_time_limit(120s)
+  ceremony = each(Ceremony.all)
+  var closing = Player.on_tour(5 + u32(Int(ceremony)), ceremony)
+  closing.app.game = winners.win(ceremony)
+  closing.app.show_family_tree()
+  hall = closing.app.game.hall
+  for index, laugh in hall.laughs {
+    var player = copy closing
+    player.select(index)
+    (guest, before) = (hall.seating.guests[laugh.seat], player.app)
+    expect player.sees("start from") == not guest.is_dignitary
+    expect player.offers(guest.name) == not guest.is_dignitary
+    player.press("w")
+    if guest.is_dignitary {
+      expect player.app == before
+    } else {
+      expect player.sees("»{guest.name}«") and player.screen.count("o_o") == 49
+      expect player.screen.count("♦♦♦") == Int(ceremony) + 1 and player.app.tour == before.tour
+    }
   }
 }
