@@ -603,6 +603,7 @@ test "the keys fit under a win in the last hall, and the hall after it is 0" {
   expect player.sees(
     " arrows explore   r replay hall 4294967295   n new hall   enter go on   q quit"
   )
+  expect player.offers("Maud") and player.sees("Generation 1, with 66 descendants ┄")
   player.press(enter)
   expect player.sees("2 of 3, in hall 0")
 }
@@ -744,7 +745,17 @@ test "the single game in hall 5 has no dignitary and scores as before, and T the
   expect player.sees("Awards for Excellence in Drainage") and player.sees("1 of 3, in hall 5")
 }
 
-type TourStep = win | lose | press_enter | press_space | press_r | press_n | press_t | press_p
+type TourStep =
+  | win
+  | lose
+  | press_enter
+  | press_space
+  | press_r
+  | press_n
+  | press_t
+  | press_p
+  | press_w
+
 type TourSteps = List<TourStep> where it.size <= 40
 
 test "whatever the player does, the tour banks just the wins that they leave by Enter" (
@@ -775,7 +786,7 @@ test "whatever the player does, the tour banks just the wins that they leave by 
       }
       :press_enter => player.press(enter)
       :press_space => player.press(" ")
-      :press_r | :press_n | :press_t | :press_p => player.press(step.name.last_bytes(1))
+      :press_r | :press_n | :press_t | :press_p | :press_w => player.press(step.name.last_bytes(1))
     }
 
     expect player.app.tour?.total() == total and player.sees("q quit")
@@ -890,4 +901,49 @@ test "w starts from whoever it names, at every laugh of a tour but a dignitary's
       expect player.screen.count("♦♦♦") == Int(ceremony) + 1 and player.app.tour == before.tour
     }
   }
+}
+
+test "on tour, w begins without a card, and Gus's burst takes one from the Mayor" {
+  var player = Player.after_the_approach()
+  expect player.dies_out_at(109)
+  player.wait_for_the_close()
+  player.press(right.repeat(3))
+  expect player.sees("Score 331 ") and player.offers("Gus")
+  player.press("w")
+  expect player.app.game.host == 5 and player.sees("»Gus«") and player.sees("Cracked 0/1")
+  expect player.diamonds_at(38) == 3 and player.diamonds_at(39) == 2
+  expect player.dies_out_at(70)
+  player.wait_for_the_close()
+  expect player.sees("Score 0  ·  1 laugh ")
+}
+
+test "w keeps what's banked, and a win that it began is banked like any other" {
+  set_time_limit(120s)
+  var player = Player.before_the_mayor()
+  player.win()
+  player.press("{enter} ")
+  player.wait_for_the_close()
+  expect player.sees("Score 124 ") and player.offers("Dot")
+  player.press("w")
+  player.win()
+  expect player.sees("Score 10,679 ")
+  player.press("{enter} ")
+  player.win()
+  player.press(enter)
+  expect player.scores().last() == "Total 32,413"
+}
+
+test "w gives up a win without banking it" {
+  set_time_limit(120s)
+  var player = Player.before_the_mayor()
+  player.win()
+  expect player.sees("enter go on") and player.offers("Maud")
+  player.press("w")
+  expect player.dies_out_at(109)
+  player.wait_for_the_close()
+  before = player.app
+  player.press(enter)
+  expect player.app == before and player.sees("Score 62 ")
+  player.press("r")
+  expect player.app == App { ..App.on_tour(5, :awards), screen: :playing }
 }

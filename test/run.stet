@@ -1,5 +1,6 @@
 // Types into the built program, PROGRAM, on a terminal of its own, and checks what it draws.
-// It plays one short game, from the title screen to the family tree, and opens the tour.
+// It plays one short game, from the title screen to the family tree, starts another from its second
+// guest, and opens the tour.
 import exec
 import net
 import settings
@@ -36,6 +37,11 @@ fn main() {
   wait_for(terminal, edit screen, "is holding it in")
   wait_for(terminal, edit screen, "The family tree")
   wait_for(terminal, edit screen, "2 laughs")
+  wait_for(terminal, edit screen, "w start from")
+  terminal.add("lw".bytes)
+  wait_for(terminal, edit screen, "is tittering")
+  terminal.add("s".bytes)
+  wait_for(terminal, edit screen, "1 laugh ")
   terminal.add("t".bytes)
   wait_for(terminal, edit screen, "the Mayor (row 1, seat 7)")
   terminal.add(" ".bytes)
