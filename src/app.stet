@@ -1,8 +1,8 @@
 // Which screen is showing, and the game behind it.
 import ./ceremony { Ceremony }
 import ./family { Family }
-import ./game { Game }
-import ./seating { Direction, Seating }
+import ./game { Game, opens_in }
+import ./seating { Direction, Seating, seat_count }
 import ./tour { Tour }
 
 pub type Screen = title | card | playing | paused | closing(family: Family, selected: Size) | total
@@ -10,10 +10,19 @@ pub type Screen = title | card | playing | paused | closing(family: Family, sele
 // `tour` is none in a single game.
 pub data App { seed: u32, game: Game, screen: Screen = :title, tour: Tour? = none }
 
-pub fn App.new(seed: u32) -> App { App { seed, game: Game.new(Seating.new(seed)) } }
+// Every game opens in row 3, seat 5, unless the player chose a guest for it.
+spec fn opens_as_usual(game: Game) -> Bool { opens_in(game, 24) }
+
+pub fn App.new(seed: u32) -> App {
+  claim opens_as_usual(result.game)
+
+  App { seed, game: Game.new(Seating.new(seed)) }
+}
 
 // The card of the tour's first ceremony, with nothing banked.
 pub fn App.on_tour(seed: u32, first: Ceremony) -> App {
+  claim opens_as_usual(result.game)
+
   App { seed, game: Game.on_tour(Seating.new(seed), first), screen: :card, tour: Tour.new(first) }
 }
 
@@ -22,6 +31,7 @@ pub fn App.play(edit self, seed: u32) {
   // A replay banks nothing, loses nothing that's banked and doesn't move the tour on.
   claim identical(@tour, old @tour)
   claim if @tour is not none { @game.ceremony == (old @game).ceremony }
+  claim opens_as_usual(@game)
 
   plan = Seating.new(seed)
   @seed = seed
@@ -31,6 +41,25 @@ pub fn App.play(edit self, seed: u32) {
 
 // Plays the same ceremony again in the same hall, from the guest whose laugh is selected.
 pub fn App.play_from_selected(edit self) {
+  // It banks nothing, loses nothing that's banked, and stays at this ceremony in this hall.
+  claim identical(@tour, old @tour) and @seed == old @seed
+  claim @game.ceremony == (old @game).ceremony and @game.hall.seating == (old @game).hall.seating
+
+  // It starts afresh from any guest but a dignitary, and only from the closing screen.
+  claim if old @screen is :closing(_, chosen)
+      and (old @game).hall.starting_seat(chosen) is some(seat) {
+    @screen is :playing and opens_in(@game, seat)
+  } else {
+    identical(self, old self)
+  }
+
+  // Whatever is selected, it never sets a dignitary giggling.
+  claim every seat in 0..seat_count {
+    if @game.hall.seating.guests[seat].is_dignitary and @game.hall.moods[seat] is :giggling(_) {
+      (old @game).hall.moods[seat] is :giggling(_)
+    }
+  }
+
   :closing(_, selected) = @screen else return
   first = @game.hall.starting_seat(selected) else return
   @game = Game.new(@game.hall.seating, @game.ceremony, first)
@@ -45,7 +74,7 @@ pub fn App.move_on(edit self) {
 
   // The ceremony that opens is the one that the tour has to win next, and it starts from nothing.
   claim if @screen is :card and old @screen is not :card {
-    @tour?.current == @game.ceremony and @game.now == 0 and @game.score == 0
+    @tour?.current == @game.ceremony and opens_as_usual(@game)
   }
 
   edit tour = @tour else return

@@ -5,7 +5,7 @@ import ./hall {
   records_each_new_giggle, recovers_by, sources_were_giggling, spares_the_recovering,
   spreads_by_bursts, wears_down_dignitaries,
 }
-import ./mood { Mood, Trick, longest_remaining, recovery_time }
+import ./mood { Giggle, Mood, Trick, longest_remaining, recovery_time }
 import ./seating { Direction, Seat, Seating, distance, neighbor, row_of, seat_count }
 import ./usher { Usher }
 
@@ -131,11 +131,31 @@ spec fn soonest_calm(feeling: Mood) -> Int {
   }
 }
 
+// Nothing has happened yet, except that the guest in `first` has begun to quiver.
+pub spec fn opens_in(game: Game, first: Int) -> Bool {
+  game.host == first
+    and game.hall.laughs.size == 1
+    and game.hall.laughs[0].seat == first
+    and game.now == 0
+    and game.score == 0
+    and game.breath == full_breath
+    and game.usher == :listening(0)
+    and game.visits == 0
+    and not game.has_used_gaffe
+    and game.news is none
+    and every seat in 0..seat_count {
+      game.hall.moods[seat] == (if seat == first { Mood.giggling(Giggle.new(0)) } else { :calm })
+        and if game.hall.seating.guests[seat].is_dignitary { game.hall.composures[seat]?.left == 3 }
+    }
+}
+
 pub fn Game.new(
   take plan: Seating,
   ceremony: Ceremony = :awards,
   first: Seat = usual_first_seat,
 ) -> Game {
+  claim opens_in(result, first)
+
   Game { ceremony, hall: Hall.new(plan, first), host: first }
 }
 

@@ -167,6 +167,9 @@ pub fn Hall.is_crack(self, index: Size) -> Bool {
 // The seat of the guest who had this laugh, if a new game could open in them. It can't in a
 // dignitary, who would be giggling before they had lost any composure.
 pub fn Hall.starting_seat(self, index: Size) -> Seat? {
+  claim (result is none) == @seating.guests[@laughs[index].seat].is_dignitary
+  claim result is none or result == @laughs[index].seat
+
   seat = @laughs[index].seat
   if @seating.guests[seat].is_dignitary { none } else { seat }
 }
