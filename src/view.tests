@@ -947,3 +947,68 @@ test "w gives up a win without banking it" {
   player.press("r")
   expect player.app == App { ..App.on_tour(5, :awards), screen: :playing }
 }
+
+fn Player.news_at(edit self, beat: Int) -> Text {
+  @until(beat)
+  @screen.lines()[22].trim()
+}
+
+// Expects this news at every beat from now until just before `end`.
+fn Player.expect_news_until(edit self, end: Int, news: Str) {
+  for beat in @app.game.now..end { expect @news_at(beat) == news }
+}
+
+fn Player.in_hall_5() -> Player {
+  var player = Player { app: App.new(5), session: ui.Session.new((80, 24)) }
+  player.look()
+  player.press(" ")
+  player
+}
+
+// The Mayor cracks on the next beat.
+fn Player.about_to_crack_the_mayor() -> Player {
+  var player = Player.after_the_approach()
+  player.follow([(85, " "), (90, "j"), (100, "l"), (125, " ")])
+  player
+}
+
+const crack_news = "You've cracked the Mayor! +1,000"
+const glare_news = "The usher glares along row 1, and it turns to stone."
+
+test "a crack's news outlasts a stifle" {
+  var player = Player.about_to_crack_the_mayor()
+  expect player.news_at(126) == crack_news
+  player.follow([(127, "s")])
+  expect player.sees("Nigel was stifled too late, and snorts!")
+  player.expect_news_until(151, crack_news)
+  expect player.news_at(151) == ""
+}
+
+test "a crack's news outlasts a hop and a nudge, until a glare replaces it" {
+  var player = Player.about_to_crack_the_mayor()
+  player.follow([(130, "k"), (132, " ")])
+  player.expect_news_until(144, crack_news)
+  expect player.news_at(144) == glare_news
+}
+
+test "a glare's news outlasts a nudge" {
+  var player = Player.before_the_mayor()
+  player.follow([(10, "l"), (30, "l"), (40, "k"), (60, "l"), (70, "k"), (80, "l"), (90, "l")])
+  player.follow([(100, "j"), (110, "j"), (120, "j")])
+  expect player.news_at(122) != glare_news and player.news_at(123) == glare_news
+  player.follow([(125, " ")])
+  player.expect_news_until(148, glare_news)
+  expect player.news_at(148) == ""
+}
+
+test "news that has stopped being true doesn't come back when it's true again" {
+  var player = Player.in_hall_5()
+  player.follow([(48, " ")])
+  player.expect_news_until(50, "Maud can't be nudged any further.")
+  player.until(50)
+  player.expect_news_until(55, "")
+  key = each(right, " ")
+  player.follow([(55, key)])
+  expect player.sees(if key == " " { "Maud is laughing out loud" } else { "»Quinn«" })
+  player.expect_news_until(80, "")
+}
