@@ -113,6 +113,17 @@ pub type Game {
     }
   }
 
+  // News stays until it's 2.5 seconds old or untrue, unless something is told in its place.
+  claim every pub method {
+    if old @news is some((news, told)) and is_current(self, news, told) {
+      @news == old @news or @news?.1 == @now
+    }
+  }
+
+  // It's then forgotten, so that only telling it again can bring it back.
+  claim every pub method { if has_no_stale_news(old self) { has_no_stale_news(self) } }
+  claim every pub method { @news is none or @news == old @news or @news?.1 == @now }
+
   // Once the game is over, nothing changes its outcome, its score or its record.
   claim every pub method {
     if (old self).outcome() is not none { identical(self, old self) }
@@ -120,6 +131,14 @@ pub type Game {
 
 spec fn nobody_giggles(audience: Hall) -> Bool {
   every seat in 0..seat_count { audience.moods[seat] is not :giggling(_) }
+}
+
+spec fn is_current(game: Game, news: News, told: Beat) -> Bool {
+  game.now - told < 25 and game.is_still_true(news)
+}
+
+spec fn has_no_stale_news(game: Game) -> Bool {
+  if game.news is some((news, told)) { is_current(game, news, told) } else { true }
 }
 
 // No guest in this mood can be calm in fewer beats.

@@ -1,7 +1,7 @@
 import ./bots { Bot, Move }
 import ./fixtures { seating_with }
 import ./mood { Trick }
-import ./seating { Seat }
+import ./seating { Seat, neighbor }
 import ./winners
 
 fn screen(game: Game) -> List<Text> {
@@ -119,26 +119,29 @@ fn would_work(game: Game, seat: Seat, trick: Trick) -> Bool {
   game.hall.moods[seat].giggle()?.after(trick) is not none
 }
 
-// Reads the line of news as a player would, and compares what it says with the hall.
-fn expect_true_news(game: Game) {
-  lines = screen(game)
-  news = lines[22].trim()
-  if news == "You're out of breath." { expect lines[21].contains("○○○○") }
+// Reads a line of news as a player would, and compares what it says with the game.
+fn is_true(news: Str, game: Game) -> Bool {
+  if news == "You're out of breath." { return screen(game)[21].contains("○○○○") }
+  if news.contains("all your breath") { return screen(game)[21].contains("●●●●") }
   for seat, guest in game.hall.seating.guests {
-    if news == "You live on in {guest.mention()}." { expect seat == game.host }
+    if news == "You live on in {guest.mention()}." { return seat == game.host }
 
     words = news.strip_prefix(guest.subject()) else continue
     feeling = game.hall.moods[seat]
-    if words.contains("is stony") { expect feeling is :stony(_) }
+    if words.contains("is stony") { return feeling is :stony(_) }
     if words.contains("too dignified") {
-      expect not game.hall.laughs.any(laugh => laugh.seat == seat)
+      return not game.hall.laughs.any(laugh => laugh.seat == seat)
     }
 
-    if words.contains("too faint") { expect feeling.giggle()?.stage.is_catching == false }
-    if words.contains("can't be nudged") { expect not would_work(game, seat, :nudge) }
-    if words.contains("nothing left to stifle") { expect not would_work(game, seat, :stifle) }
+    if words.contains("too faint") { return feeling.giggle()?.stage.is_catching == false }
+    if words.contains("can't be nudged") { return not would_work(game, seat, :nudge) }
+    if words.contains("nothing left to stifle") { return not would_work(game, seat, :stifle) }
   }
+
+  true
 }
+
+fn news_line(game: Game) -> Text { screen(game)[22].trim() }
 
 type Delay = Int where 0 <= it < news_time
 
@@ -167,7 +170,50 @@ fn expect_news_of(game: Game, move: Move, delay: Delay) {
   }
 
   for _ in 0..delay { later.tick() }
-  expect_true_news(later)
+  expect is_true(news_line(later), later)
+}
+
+// Says whether a move has anything to tell, from what it did. A wait is one beat.
+fn is_newsworthy(move: Move, was: Game, now: Game) -> Bool {
+  match move {
+    :wait => now.host != was.host
+      or now.visits > was.visits
+      or now.hall.straight_faces() != was.hall.straight_faces()
+    :hop(way) => neighbor(was.host, way) is some(seat) and was.hall.moods[seat] is not :giggling(_)
+    :trick(_) => now.hall == was.hall or now.score > was.score
+  }
+}
+
+// Makes each move, and then waits, reading the news after every move and beat.
+fn follow_the_news(take game: Game, steps: [(Move, Delay)]) {
+  var line = news_line(game), told = game.news?.1 else 0
+  for move in steps.flat_map(((key, delay)) => [key] + List.filled(delay, Move.wait)) {
+    was = game
+    if move is :wait { game.tick() } else { bots.make_move(edit game, move) }
+    if game.outcome() is not none { return }
+
+    if is_newsworthy(move, was, game) {
+      (line, told) = (news_line(game), game.now)
+      expect not line.is_empty() and is_true(line, game)
+    } else {
+      if game.now - told >= 25 or not is_true(line, game) { line = "" }
+      expect news_line(game) == line
+    }
+  }
+}
+
+type Steps = List<(Move, Delay)> where it.size <= 8
+
+test "whatever the keys, news stays until it's old, replaced or untrue, and then stays gone" (
+  ceremony: Ceremony,
+  steps: Steps,
+) {
+  set_time_limit(120s)
+
+  // The steps begin wherever a winning game has fresh news, which is of most kinds.
+  _ = winners.watch(ceremony, winners.winning_keys(ceremony), game => {
+    if game.outcome() is none and game.news?.1 == game.now { follow_the_news(game, steps) }
+  })
 }
 
 test "a guest who has had their nudge isn't offered another" {
