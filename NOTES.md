@@ -5,6 +5,8 @@
   The ticket says "the guest whose laugh is selected", but a dignitary who opened a game would giggle
   without having lost any composure, which rule 9 forbids. To allow it, that rule needs an exception,
   which says whether they count as cracked and whether they pay.
+- Should "Perfect timing! +200, and you have all your breath back." outlast a nudge or a stifle? It goes
+  when a breath is spent, since its second half is then untrue. To keep it, reword it as an event.
 
 ## Rules that must always hold
 These hold in a single game and on tour.
@@ -26,6 +28,8 @@ These hold in a single game and on tour.
 11. A game begun by `w` opens with just one laugh, in the guest whom the screen named. Every other game
     opens in row 3, seat 5.
 12. `w` banks nothing, and loses nothing that's banked.
+13. News stays until it's 2.5 seconds old, replaced or no longer true, whatever keys are pressed, and
+    never comes back by itself.
 
 ## Other rules
 - Time moves in beats of a tenth of a second. It stands still while the window is too small.
@@ -37,7 +41,7 @@ These hold in a single game and on tour.
 - A quiver or a wheeze makes 1 noise, a titter 2, a burst 4 and a snort 6. A snort doesn't set off friends.
 - A wheeze can't be stifled. No giggle lasts over 13.4 seconds.
 - The player has four breaths, and gets one back every two seconds. A trick that does nothing is free.
-- A line of news stays for 2.5 seconds, or until it's no longer true.
+- News of a catch, a glare or a crack stays true. The rest says how things stand, and goes when they change.
 - A stony guest opens one eye for the last four seconds of their recovery.
 - A guest who is holding it in still counts as giggling, and so scores.
 - Noise over the cover scores nothing, even while the usher glares.

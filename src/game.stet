@@ -19,6 +19,7 @@ pub const full_breath = 4 * breath_per_trick
 
 const points_per_gaffe = 200
 const points_per_crack = 500
+const news_time = 25  // beats
 
 pub type Outcome = survived | died_out | uproar
 
@@ -45,7 +46,7 @@ pub type Game {
   pub readonly breath: Size = full_breath,
   pub readonly score: Size = 0,
   has_used_gaffe: Bool = false,
-  pub readonly news: (News, Beat)? = none,
+  pub readonly news: (News, Beat)? = none,  // what the screen says now, and when it was told
 }
   // The clock stays within the ceremony, which never changes.
   claim @now < @ceremony.total_beats()
@@ -121,7 +122,9 @@ pub type Game {
   }
 
   // It's then forgotten, so that only telling it again can bring it back.
-  claim every pub method { if has_no_stale_news(old self) { has_no_stale_news(self) } }
+  claim every pub method {
+    if has_no_stale_news(old self) { has_no_stale_news(self) }
+  }
   claim every pub method { @news is none or @news == old @news or @news?.1 == @now }
 
   // Once the game is over, nothing changes its outcome, its score or its record.
@@ -240,7 +243,10 @@ pub fn Game.hop(edit self, direction: Direction) {
   target = neighbor(@host, direction) else return
   if @hall.composures[target] is not none { return @tell(:too_dignified(target)) }
   match @hall.moods[target] {
-    :giggling(_) => @host = target
+    :giggling(_) => {
+      @host = target
+      @forget_stale_news()
+    }
     :stony(_) => @tell(:bounced_off(target))
     :calm => if @hall.pass(@host, target, @now) {
       @host = target
@@ -284,7 +290,6 @@ pub fn Game.play_trick(edit self, trick: Trick) {
   if @breath < breath_per_trick { return @tell(:out_of_breath) }
   if not @hall.play_trick(@host, trick) { return @tell(:no_effect(trick, @host)) }
   @breath -= breath_per_trick
-  @news = none
   if trick is :nudge and @is_gaffe_open() {
     bonus = points_per_gaffe * @part().kind.daring
     @score += bonus
@@ -292,6 +297,8 @@ pub fn Game.play_trick(edit self, trick: Trick) {
     @has_used_gaffe = true
     @tell(:well_timed(bonus))
   }
+
+  @forget_stale_news()
 }
 
 pub fn Game.can_nudge(self) -> Bool {
@@ -420,14 +427,23 @@ pub fn Game.tick(edit self) {
     @score += bonus
     @tell(:cracked(cracked, bonus))
   }
+
+  @forget_stale_news()
 }
 
 fn Game.tell(edit self, take news: News) { @news = (news, @now) }
 
+fn Game.forget_stale_news(edit self) {
+  if @news is some((news, told)) and (@now - told >= news_time or not @is_still_true(news)) {
+    @news = none
+  }
+}
+
 // Some news tells of an event, and stays true. The rest says how things stand, which can change.
-pub fn Game.is_still_true(self, news: News) -> Bool {
+fn Game.is_still_true(self, news: News) -> Bool {
   match news {
-    :caught(_) | :hushed(_) | :well_timed(_) | :cracked(_, _) => true
+    :caught(_) | :hushed(_) | :cracked(_, _) => true
+    :well_timed(_) => @breath == full_breath
     :bounced_off(seat) => @hall.moods[seat] is :stony(_)
     :too_dignified(seat) => @hall.composures[seat] is not none
     :too_faint(seat) => @hall.moods[seat] is :giggling(giggle) and not giggle.stage.is_catching

@@ -12,7 +12,6 @@ const gauge_column = 7
 const beats_per_column = 3
 const meter_width = 45
 const time_bar_width = 10
-const news_time = 25  // beats
 
 fn style_of(kind: Kind) -> Style { Style { color: palette.color_of(kind), reverse: true } }
 
@@ -46,10 +45,7 @@ pub fn draw(edit frame: Frame, game: Game) {
   if cracks(game) is some(count) { put_right(edit frame, 20, count, palette.merry) }
   draw_host(edit frame, 21, game)
   draw_breath(edit frame, 21, game.breath)
-  if game.news is some((news, told)) and game.now - told < news_time and game.is_still_true(news) {
-    frame.put(1, 22, report(game, news), palette.strong)
-  }
-
+  if game.news is some((news, _)) { frame.put(1, 22, report(game, news), palette.strong) }
   if game.outcome() is some(outcome) { draw_banner(edit frame, headline(outcome)) }
 }
 

@@ -115,6 +115,24 @@ test "a guest who refused a nudge in their burst isn't said to refuse one in the
   expect screen(game)[21].contains("A nudge may revive them.") and screen(game)[22].is_blank()
 }
 
+test "the player isn't said to have all their breath back once they've spent some" {
+  var game = Game.new(seating_with())
+  for beat in 0..100 {
+    if beat is 30 | 60 { game.hop(:right) }
+    game.tick()
+  }
+
+  game.hop(:right)
+  game.play_trick(:nudge)
+  game.tick()
+  expect news_line(game) == "Perfect timing! +200, and you have all your breath back."
+  game.play_trick(:stifle)
+  for _ in 0..24 {
+    expect news_line(game) == ""
+    game.tick()
+  }
+}
+
 fn would_work(game: Game, seat: Seat, trick: Trick) -> Bool {
   game.hall.moods[seat].giggle()?.after(trick) is not none
 }
@@ -143,7 +161,7 @@ fn is_true(news: Str, game: Game) -> Bool {
 
 fn news_line(game: Game) -> Text { screen(game)[22].trim() }
 
-type Delay = Int where 0 <= it < news_time
+type Delay = Int where 0 <= it < 25
 
 test "whenever a key is pressed, its news appears at once, and is true for as long as it stays" (
   bot: Bot,
