@@ -1012,3 +1012,32 @@ test "news that has stopped being true doesn't come back when it's true again" {
   expect player.sees(if key == " " { "Maud is laughing out loud" } else { "»Quinn«" })
   player.expect_news_until(80, "")
 }
+
+// What the screen says of the player's guest, between the bar of their time and the breath.
+fn Player.guest_line(self) -> Text {
+  @screen.lines()[21].cut_text("Breath").0.trim().cut(' ').1 else panic("the player has no guest")
+}
+
+test "friends aren't promised of a guest or a dignitary who has none" {
+  var player = Player.about_to_crack_the_mayor()
+  expect player.guest_line() == "Nigel is laughing out loud."
+  player.follow([(130, "k"), (132, " ")])
+  expect player.guest_line() == "The Mayor is laughing out loud."
+}
+
+test "friends are promised while one is giggling, and not once the only one is stony" {
+  var player = Player.in_hall_5()
+  player.follow([(10, right), (15, " ")])
+  expect player.guest_line() == "Quinn is laughing out loud. Friends catch it!"
+  player.follow([(20, "h"), (25, "s"), (70, " ")])
+  expect player.guest_line() == "Maud is laughing out loud."
+}
+
+test "friends are promised throughout a burst beside one who is calm" {
+  var player = Player.in_hall_5()
+  for beat in 37..=50 {
+    player.until(beat)
+    expect (player.guest_line() == "Maud is laughing out loud. Friends catch it!")
+      == (38 <= beat < 50)
+  }
+}
