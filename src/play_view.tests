@@ -1,7 +1,7 @@
 import ./bots { Bot, Move }
 import ./fixtures { seating_with }
 import ./mood { Trick }
-import ./seating { Seat, neighbor }
+import ./seating { Seat, distance, neighbor, seat_count }
 import ./winners
 
 fn screen(game: Game) -> List<Text> {
@@ -270,6 +270,43 @@ test "the screen calls for a nudge just when pressing Space would do what it say
     expect lines[21].contains("A nudge may revive")
       == (is_wheezing and would_work(game, game.host, :nudge))
   })
+}
+
+test "friends are promised just during a burst beside one who isn't stony" (
+  tour: Ceremony?,
+  bot: Bot,
+  seed: Int,
+) {
+  set_time_limit(120s)
+  if tour is some(ceremony) {
+    _ = bots.watch_on_tour(ceremony, bot, seed, game => expect_a_fair_promise(game))
+  } else {
+    _ = bots.watch(bot, seed, game => expect_a_fair_promise(game))
+  }
+}
+
+test "friends are promised as fairly throughout a tour that cracks every dignitary" {
+  set_time_limit(120s)
+  ceremony = each(Ceremony.all)
+  _ = winners.watch(ceremony, winners.winning_keys(ceremony), game => {
+    if game.now % 5 == 0 { expect_a_fair_promise(game) }
+  })
+}
+
+// Tries a nudge first, so as to see many more bursts.
+fn expect_a_fair_promise(take game: Game) {
+  game.play_trick(:nudge)
+  (guests, moods, host) = (game.hall.seating.guests, game.hall.moods, game.host)
+  var can_be_caught = false
+  for seat in 0..seat_count {
+    is_friend = distance(seat, host) == 1 and guests[seat].party == guests[host].party
+    if is_friend and moods[seat] is not :stony(_) { can_be_caught = true }
+  }
+
+  line = screen(game)[21]
+  is_bursting = moods[host].giggle()?.stage == :burst
+  expect line.contains(" {guests[host].subject()} is laughing out loud. ") == is_bursting
+  expect line.contains("Friends catch it!") == (is_bursting and can_be_caught)
 }
 
 test "a breath shows only once there's enough of it for a trick" {
