@@ -7,6 +7,8 @@
   which says whether they count as cracked and whether they pay.
 - Should "Perfect timing! +200, and you have all your breath back." outlast a nudge or a stifle? It goes
   when a breath is spent, since its second half is then untrue. To keep it, reword it as an event.
+- Should "Hop to pass it on!" be left out when no neighbor can catch it, as "Friends catch it!" is? It's
+  said of every titter.
 
 ## Rules that must always hold
 These hold in a single game and on tour.
@@ -38,6 +40,8 @@ These hold in a single game and on tour.
 - A party has at most four guests, and only those of them who sit next to each other are friends.
 - If several friends burst at once, or several bursts crack a dignitary, the source is the first of left,
   right, in front and behind.
+- "Friends catch it!" is said of a burst only while the guest has a friend who isn't stony, even if that
+  friend is giggling already.
 - A quiver or a wheeze makes 1 noise, a titter 2, a burst 4 and a snort 6. A snort doesn't set off friends.
 - A wheeze can't be stifled. No giggle lasts over 13.4 seconds.
 - The player has four breaths, and gets one back every two seconds. A trick that does nothing is free.

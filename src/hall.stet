@@ -146,6 +146,14 @@ pub fn Hall.giggler_count(self) -> Size { @moods.count(mood => mood is :giggling
 
 pub fn Hall.dignitary_count(self) -> Size { @seating.guests.count(guest => guest.is_dignitary) }
 
+// True if this guest has a friend who isn't stony.
+pub fn Hall.has_receptive_friend(self, seat: Seat) -> Bool {
+  Direction.all.any(way => {
+    other = neighbor(seat, way) else return false
+    @seating.are_friends(seat, other) and @moods[other] is not :stony(_)
+  })
+}
+
 // The seats of the dignitaries who haven't cracked.
 pub fn Hall.straight_faces(self) -> List<Seat> {
   claim every seat in 0..seat_count { result.has(seat) == (@composures[seat] is not none) }

@@ -18,7 +18,7 @@ fn style_of(kind: Kind) -> Style { Style { color: palette.color_of(kind), revers
 table advice(stage: Stage, was_nudged: Bool) -> Str {
   :quiver | _     => "is quivering. It isn't catching yet."
   :titter | _     => "is tittering. Hop to pass it on!"
-  :burst  | _     => "is laughing out loud. Friends catch it!"
+  :burst  | _     => "is laughing out loud."
   :wheeze | false => "is running out. A nudge may revive them."
   :wheeze | true  => "is running out, and has had their nudge."
   :held   | _     => "is holding it in, without a sound."
@@ -108,6 +108,10 @@ fn draw_host(edit frame: Frame, row: Int, game: Game) {
     "{game.hall.seating.guests[game.host].subject()} {advice(giggle.stage, giggle.was_nudged)}",
     palette.plain,
   )
+
+  if giggle.stage is :burst and game.hall.has_receptive_friend(game.host) {
+    frame.append(" Friends catch it!", palette.plain)
+  }
 }
 
 fn draw_breath(edit frame: Frame, row: Int, breath: Size) {
