@@ -1041,3 +1041,24 @@ test "friends are promised throughout a burst beside one who is calm" {
       == (38 <= beat < 50)
   }
 }
+
+// The heading over the selected laugh's caption, as its beginning and its end.
+fn Player.last_heading(self) -> (Text, Text) {
+  lines = @screen.lines()
+  heading = lines[lines.size - 4]
+  (heading.cut_text("┄").0.trim(), heading.split_text("┄").list().last()?.trim() else "")
+}
+
+test "the Mayor's laugh says why w does nothing, and Nigel's still offers it" {
+  var player = Player.about_to_crack_the_mayor()
+  player.wait_for_the_close()
+  player.press(right.repeat(5))
+  expect player.sees("Score 1,575 ") and player.offers("Nigel")
+  player.press(right)
+  expect player.last_heading() == ("Generation 7, with 0 descendants", "A dignitary can't start it")
+  before = player.app
+  player.press("w")
+  expect player.app == before
+  player.press("h")
+  expect player.offers("Nigel") and not player.sees("dignitary")
+}
