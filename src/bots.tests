@@ -81,6 +81,18 @@ pub fn wedding_that_misses_the_vicar() -> Game {
   panic("no bot's game ends that way")
 }
 
+pub fn wedding_where_a_dignitary_laughs_twice() -> Game {
+  for seed in 0..200 {
+    game = watch_on_tour(:wedding, :careful, seed, _ => {})
+    hall = game.hall
+    for index, laugh in hall.laughs {
+      if hall.seating.guests[laugh.seat].is_dignitary and not hall.is_crack(index) { return game }
+    }
+  }
+
+  panic("no bot's game has that")
+}
+
 fn take_turn(edit game: Game, move: Move) {
   make_move(edit game, move)
   for _ in 0..beats_per_move { game.tick() }

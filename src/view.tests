@@ -903,6 +903,28 @@ test "w starts from whoever it names, at every laugh of a tour but a dignitary's
   }
 }
 
+test "at every laugh of a tour, the heading offers w if it works, and otherwise says why not" {
+  set_time_limit(120s)
+  game = each(some(Ceremony.awards), some(Ceremony.wedding), some(Ceremony.funeral), none)
+      .map(ceremony => winners.win(ceremony))
+    else bots.wedding_where_a_dignitary_laughs_twice()
+  var closing = Player.on_tour(5, game.ceremony)
+  closing.app.game = game
+  closing.app.show_family_tree()
+  for index in 0..game.hall.laughs.size {
+    var player = copy closing
+    player.select(index)
+    (beginning, end) = player.last_heading()
+    expect beginning.ends_with("descendant") or beginning.ends_with("descendants")
+    player.press("w")
+    if player.app.screen is :playing {
+      expect player.sees("»{end.trim_prefix("w start from ")}«")
+    } else {
+      expect end == "A dignitary can't start it"
+    }
+  }
+}
+
 test "on tour, w begins without a card, and Gus's burst takes one from the Mayor" {
   var player = Player.after_the_approach()
   expect player.dies_out_at(109)
