@@ -1,10 +1,6 @@
 # Notes
 
 ## Open questions
-- Should `w` work when the selected laugh is a dignitary's? It isn't offered there, and does nothing.
-  The ticket says "the guest whose laugh is selected", but a dignitary who opened a game would giggle
-  without having lost any composure, which rule 9 forbids. To allow it, that rule needs an exception,
-  which says whether they count as cracked and whether they pay.
 - Should "Perfect timing! +200, and you have all your breath back." outlast a nudge or a stifle? It goes
   when a breath is spent, since its second half is then untrue. To keep it, reword it as an event.
 - Should "Hop to pass it on!" be left out when no neighbor can catch it, as "Friends catch it!" is? It's

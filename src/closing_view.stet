@@ -55,11 +55,12 @@ pub fn draw(edit frame: Frame, game: Game, family: Family, selected: Size) {
   member = family.members[selected]
   descendants = member.descendants.with_noun("descendant", "descendants")
   draw_heading(edit frame, frame.rows - 4, "Generation {member.generation + 1}, with {descendants}")
-  if game.hall.starting_seat(selected) is some(seat) {
-    offer = " w start from {game.hall.seating.guests[seat].name}"
-    put_right(edit frame, frame.rows - 4, offer, palette.plain)
+  offer = match game.hall.starting_seat(selected) {
+    some(seat) => " w start from {game.hall.seating.guests[seat].name}"
+    none => " A dignitary can't start it"
   }
 
+  put_right(edit frame, frame.rows - 4, offer, palette.plain)
   frame.put(1, frame.rows - 3, origin(game, selected), palette.plain)
   draw_color_key(edit frame, frame.rows - 2)
   if game.hall.dignitary_count() > 0 { frame.append("  ★ = cracked", palette.plain) }
