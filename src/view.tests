@@ -1084,3 +1084,47 @@ test "the Mayor's laugh says why w does nothing, and Nigel's still offers it" {
   player.press("h")
   expect player.offers("Nigel") and not player.sees("dignitary")
 }
+
+// Lets time go by as the real loop does, which wakes for each timer, but `lateness` after it's due.
+fn Player.spend(edit self, time: Duration, lateness: Duration = 0s) {
+  var left = time
+  while left > 0s {
+    step = if @session.next_timeout() is some(due) { min(due + lateness, left) } else { left }
+    @session.advance(step)
+    @look()
+    left -= step
+  }
+}
+
+fn Player.dies_out_after(edit self, time: Duration) -> Bool {
+  @spend(time - 1ms)
+  was_alive = not @sees("THE GIGGLE HAS DIED OUT")
+  @spend(1ms)
+  was_alive and @sees("THE GIGGLE HAS DIED OUT")
+}
+
+test "play adds up between pauses, or shrinkings of the window, that are under a beat apart" {
+  var player = Player.in_hall_5()
+  is_by_key = each(true, false)
+  for turn in 0..90 {
+    player.spend(60ms)
+    if is_by_key {
+      player.press("p")
+    } else {
+      player.resize(if turn % 2 == 0 { (60, 20) } else { (80, 24) })
+    }
+  }
+
+  expect player.sees("2:33 to go") and player.sees("Maud is tittering")
+  expect player.dies_out_after(8200ms) and player.sees("Score 62 ")
+}
+
+test "a minute's pause adds nothing to the play" {
+  var player = Player.in_hall_5()
+  player.spend(1500ms)
+  player.press("p")
+  player.spend(1m)
+  player.press("p")
+  expect player.sees("2:34 to go")
+  expect player.dies_out_after(9400ms) and player.sees("Score 62 ")
+}
