@@ -28,9 +28,13 @@ These hold in a single game and on tour.
 12. `w` banks nothing, and loses nothing that's banked.
 13. News stays until it's 2.5 seconds old, replaced or no longer true, whatever keys are pressed, and
     never comes back by itself.
+14. No pattern of pausing gains or loses more than a tenth of a second of play.
 
 ## Other rules
-- Time moves in beats of a tenth of a second. It stands still while the window is too small.
+- Time moves in beats of a tenth of a second. It stands still during a pause, after Ctrl-Z and while the
+  window is too small, and then goes on from the same point in the beat. A new game starts from nothing.
+- If the program is stopped from outside, as by SIGSTOP, it can't tell when. It finishes that beat when it
+  resumes, and skips any that it missed, so each such stop can gain up to a beat.
 - Only the seating plan is random.
 - When their guest turns stony, the player carries on in the nearest giggler, however far away.
 - A party has at most four guests, and only those of them who sit next to each other are friends.

@@ -6,6 +6,7 @@ import terminal
 import extra/term_ui as ui
 import ./app { App }
 import ./ceremony { Ceremony }
+import ./metronome { Metronome }
 import ./view
 
 type CeremonyNumber = Int where 1 <= it <= 3
@@ -25,12 +26,15 @@ const random_seeds = 100_000
 const time_to_stop = 5s
 
 // Takes over the terminal, runs the view until it ends, and then puts the terminal back.
-fn run_on_screen(edit app: App) -> ui.Ending {
+fn run_on_screen(take app: App) -> ui.Ending {
+  var state = (app, Metronome.new())
   (ending, received) = terminal.full_screen(time_to_stop, screen => with ScreenIo = screen.io() {
     ui.run(
-      edit app,
+      edit state,
       ui.Options { uses_mouse: false },
-      (edit draft, edit provider) => with ui.View = edit provider { view.show(edit draft) },
+      (edit draft, edit provider) => with ui.View = edit provider {
+        view.show(edit draft.0, edit draft.1)
+      },
     )
   })
 
@@ -42,15 +46,13 @@ fn run_on_screen(edit app: App) -> ui.Ending {
 fn main() -> u8 {
   options = cli.read<Options>("giggle") catch e { return cli.report(e) }
   seed = options.seed else u32(Random.below(random_seeds))
-  var app = if options.tour is some(number) {
+  app = if options.tour is some(number) {
     App.on_tour(seed, Ceremony.all[number - 1])
   } else {
     App.new(seed)
   }
 
-  ending = run_on_screen(edit app) catch e {
-    return io.report(1, "giggle: can't use the terminal: {e}")
-  }
+  ending = run_on_screen(app) catch e { return io.report(1, "giggle: can't use the terminal: {e}") }
 
   match ending {
     :quit => 0

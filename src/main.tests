@@ -74,3 +74,25 @@ test "any other ceremony is refused with a message, before the screen is taken o
   expect main() == 2 and Log.lines.any(line => line.contains("--tour"))
   expect Stdout.out.is_empty() and Terminal.mode is :normal
 }
+
+test "on the real loop, play adds up across quick pauses and shrinkings of the window" {
+  run_as_written()
+  Env.arguments = ["--seed", "5"]
+  Stdin.after(1s, " ")
+  is_by_key = each(true, false)
+  for turn in 1..=90 {
+    time = 1s + 60ms * turn
+    (columns, rows) = if turn % 2 == 1 { (60, 20) } else { (80, 24) }
+    if is_by_key {
+      Stdin.after(time, "p")
+    } else {
+      Terminal.after(time, columns, rows)
+      Signals.after(time, :winch)
+    }
+  }
+
+  // By 6.4 seconds, play has run for 2.7, and so the giggle has 8.2 left.
+  (quit_at, has_died) = each((14_550ms, false), (14_650ms, true))
+  Stdin.after(quit_at, "q")
+  expect main() == 0 and last_screen().contains("THE GIGGLE HAS DIED OUT") == has_died
+}

@@ -2,9 +2,9 @@
 import extra/term_ui as ui
 import extra/tui { Frame, Key }
 import ./app { App }
-import ./ceremony { beat_length }
 import ./closing_view
 import ./help_view
+import ./metronome { Metronome }
 import ./palette
 import ./play_view
 import ./seating { Direction }
@@ -20,11 +20,12 @@ table keys_for(direction: Direction) -> (Key, Char) {
   :down  => (:down, 'j')
 }
 
-// This runs again after every key or timer, so it changes the state only inside a handler.
-pub fn show(edit app: App) {
+// This runs again after every key or timer, so it changes the app only inside a handler.
+pub fn show(edit app: App, edit metronome: Metronome) {
   ui.with_size((columns, rows) => {
-    if columns < palette.columns or rows < palette.rows {
-      // No timer runs here, so the ceremony waits.
+    is_too_small = columns < palette.columns or rows < palette.rows
+    keep_time(edit app, edit metronome, is_too_small)
+    if is_too_small {
       ui.text(
         "Please make the window at least {palette.columns} by {palette.rows}, or press q to quit."
       )
@@ -41,6 +42,25 @@ pub fn show(edit app: App) {
   })
 
   if is_letter_pressed('q') { ui.quit() }
+}
+
+// Gives the game its beats. Starting or stopping the metronome again changes nothing, so that needs
+// no handler.
+fn keep_time(edit app: App, edit metronome: Metronome, is_too_small: Bool) {
+  now = ui.elapsed()  // This leaves out any time for which Ctrl-Z suspended the program.
+  if app.screen is not :playing | :paused or app.game.outcome() is not none {
+    metronome = Metronome.new()  // The next game starts from nothing.
+  } else if app.screen is :paused or is_too_small {
+    metronome.stop(now)
+  } else {
+    metronome.start(now)
+  }
+
+  // Each beat, and each return to play, has a timer of its own.
+  if metronome.since is some(since) and ui.after("beat from {since}", metronome.wait) {
+    metronome.beat(now)
+    app.game.tick()
+  }
 }
 
 fn show_title(edit app: App) {
@@ -78,7 +98,6 @@ fn show_ceremony(edit app: App) {
   if is_letter_pressed('s') { app.game.play_trick(:stifle) }
   if app.game.outcome() is none {
     if is_letter_pressed('p') { app.screen = :paused }
-    if ui.every("beat", beat_length) { app.game.tick() }
   } else if ui.after("last look", last_look) {
     app.show_family_tree()
   }

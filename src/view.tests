@@ -8,7 +8,12 @@ import ./winners
 const right = "\x1b[C"
 const enter = "\r"
 
-type Player { app: App, session: ui.Session, screen: Text = "" }
+type Player {
+  app: App,
+  session: ui.Session,
+  metronome: Metronome = Metronome.new(),
+  screen: Text = "",
+}
 
 fn Player.new() -> Player {
   game = Game.new(seating_with(friends: [0, 1, 11], honkers: [2]))
@@ -22,7 +27,9 @@ fn Player.new() -> Player {
 }
 
 fn Player.render(edit self) -> Frame {
-  @session.render((edit provider) => with ui.View = edit provider { show(edit @app) })
+  @session.render((edit provider) => with ui.View = edit provider {
+    show(edit @app, edit @metronome)
+  })
 }
 
 fn Player.look(edit self) { @screen = @render().text() }
@@ -1184,4 +1191,16 @@ test "after the program has been stopped, as by SIGSTOP, play goes on from where
   expect player.app.game.now == 11
   player.spend(1s)
   expect player.app.game.now == 21
+}
+
+test "a beat that falls due just as the window shrinks is played once, and in step" {
+  var player = Player.in_hall_5()
+  player.session.advance(130ms)
+  player.resize((60, 20))
+  player.spend(1s)
+  player.resize((80, 24))
+  player.spend(69ms)
+  expect player.app.game.now == 1
+  player.spend(1ms)
+  expect player.app.game.now == 2
 }
