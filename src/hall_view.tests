@@ -134,7 +134,7 @@ test "a dignitary's composure is over their head until they crack" {
 test "throughout a tour, each seat shows its guest's mood, and only composure is shown as diamonds" {
   set_time_limit(120s)
   ceremony = each(Ceremony.all)
-  _ = winners.watch(ceremony, winners.winning_keys(ceremony), game => {
+  _ = winners.watch(ceremony, winners.script(ceremony), game => {
     if game.now % 5 != 0 { return }
     picture = Picture.new(game)
     for seat, guest in game.hall.seating.guests {

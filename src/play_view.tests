@@ -175,7 +175,7 @@ test "whenever a key is pressed, its news appears at once, and is true for as lo
 
 test "the news is as prompt and as true on tour" (ceremony: Ceremony, move: Move, delay: Delay) {
   set_time_limit(120s)
-  _ = winners.watch(ceremony, winners.winning_keys(ceremony), game => {
+  _ = winners.watch(ceremony, winners.script(ceremony), game => {
     if game.now % 10 == 0 { expect_news_of(game, move, delay) }
   })
 }
@@ -229,7 +229,7 @@ test "whatever the keys, news stays until it's old, replaced or untrue, and then
   set_time_limit(120s)
 
   // The steps begin wherever a winning game has fresh news, which is of most kinds.
-  _ = winners.watch(ceremony, winners.winning_keys(ceremony), game => {
+  _ = winners.watch(ceremony, winners.script(ceremony), game => {
     if game.outcome() is none and game.news?.1 == game.now { follow_the_news(game, steps) }
   })
 }
@@ -288,7 +288,7 @@ test "friends are promised just during a burst beside one who isn't stony" (
 test "friends are promised as fairly throughout a tour that cracks every dignitary" {
   set_time_limit(120s)
   ceremony = each(Ceremony.all)
-  _ = winners.watch(ceremony, winners.winning_keys(ceremony), game => {
+  _ = winners.watch(ceremony, winners.script(ceremony), game => {
     if game.now % 5 == 0 { expect_a_fair_promise(game) }
   })
 }
@@ -398,7 +398,7 @@ test "the hall counts the cracks on tour, even at the end, and never in a single
 test "throughout a tour, the screen has this ceremony's part, words, cover and count of cracks" {
   set_time_limit(120s)
   ceremony = each(Ceremony.all)
-  _ = winners.watch(ceremony, winners.winning_keys(ceremony), game => {
+  _ = winners.watch(ceremony, winners.script(ceremony), game => {
     if game.now % 10 != 9 { return }
     (lines, part, guests) = (screen(game), ceremony.part_at(game.now), game.hall.seating.guests)
     expect lines[0].starts_with("  {part.title}  ")

@@ -18,9 +18,8 @@ test "a win is banked once, and only at its own ceremony" {
 
 test "cracking everyone isn't a win until the giggle has survived" {
   var tour = Tour.new(:wedding)
-  lost = winners.watch(:wedding, winners.winning_keys(:wedding)[..100], game => {
-    expect not tour.bank(game)
-  })
+  first_fifty_seconds = winners.script(:wedding).filter(((beat, _)) => beat <= 500)
+  lost = winners.watch(:wedding, first_fifty_seconds, game => { expect not tour.bank(game) })
 
   expect lost.hall.straight_faces().is_empty() and tour == Tour.new(:wedding)
 }

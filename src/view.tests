@@ -1,68 +1,26 @@
-// A Session runs the view with no terminal.
 import ./bots
 import ./ceremony { Ceremony }
 import ./fixtures { seating_with }
 import ./game { Game, Outcome }
+import ./scripts { approach, crack, glare, long_game, paced, tall_game }
+import ./view_tests/player { Player, Scene, enter, right }
 import ./winners
 
-const right = "\x1b[C"
-const enter = "\r"
-
-type Player {
-  app: App,
-  session: ui.Session,
-  metronome: Metronome = Metronome.new(),
-  screen: Text = "",
-}
-
-fn Player.new() -> Player {
-  game = Game.new(seating_with(friends: [0, 1, 11], honkers: [2]))
-  var player = Player {
-    app: App { seed: 7, game, screen: :playing },
-    session: ui.Session.new((80, 24)),
-  }
-
-  player.look()
-  player
-}
-
-fn Player.render(edit self) -> Frame {
-  @session.render((edit provider) => with ui.View = edit provider {
-    show(edit @app, edit @metronome)
-  })
-}
-
-fn Player.look(edit self) { @screen = @render().text() }
-
-fn Player.press(edit self, keys: Str) {
-  @session.send_keys(keys)
-  @look()
-}
-
-fn Player.wait(edit self, beats: Int) {
-  for _ in 0..beats {
-    @session.advance(100ms)
-    @look()
-  }
-}
-
-fn Player.sees(self, text: Str) -> Bool { @screen.contains(text) }
-
 test "the hall shows friends, honkers and the player" {
-  player = Player.new()
+  player = Player.among_strangers()
   expect player.sees(`(o_o)══(o_o)  {o_o}  (o_o)`) and player.screen.count("║") == 1
   expect player.sees("»G24«") and player.sees("G24 is quivering")
 }
 
 test "the top of the screen shows the noise, and the parts that are coming" {
-  var player = Player.new()
+  var player = Player.among_strangers()
   player.wait(39)
   expect player.sees("An organ opens") and player.sees("████░░░░░░░░░░░░░░░░░░ 4/22")
   expect player.sees("|music 22") and player.sees("|speech 14")
 }
 
 test "arrows and letters both hop" {
-  var player = Player.new()
+  var player = Player.among_strangers()
   player.wait(8)
   (arrow, letter, seat) =
     each((right, "l", 25), ("\x1b[D", "h", 23), ("\x1b[A", "k", 14), ("\x1b[B", "j", 34))
@@ -71,19 +29,17 @@ test "arrows and letters both hop" {
 }
 
 test "the ceremony waits while the window is too small" {
-  var player = Player.new()
-  player.session.resize(each((79, 24), (80, 23)))
-  player.look()
+  var player = Player.among_strangers()
+  player.resize(each((79, 24), (80, 23)))
   player.wait(10)
   expect player.sees("at least 80 by 24") and player.app.game.now == 0
-  player.session.resize((100, 30))
-  player.look()
+  player.resize((100, 30))
   player.wait(10)
   expect player.app.game.now == 10
 }
 
 test "s stifles and Space nudges, and each takes a breath" {
-  var player = Player.new()
+  var player = Player.among_strangers()
   player.press("s")
   expect player.sees("G24 is holding it in") and player.sees("Breath ●●●○")
   player.press(" ")
@@ -91,7 +47,7 @@ test "s stifles and Space nudges, and each takes a breath" {
 }
 
 test "a gaffe is marked ahead of time, and calls for a nudge when it lands" {
-  var player = Player.new()
+  var player = Player.among_strangers()
   expect player.sees("******|speech 14")
   player.wait(45)
   player.press(right)
@@ -103,7 +59,7 @@ test "a gaffe is marked ahead of time, and calls for a nudge when it lands" {
 }
 
 test "the end is announced in the hall, and then the family tree appears" {
-  var player = Player.new()
+  var player = Player.among_strangers()
   player.wait(10)
   player.press(right)
   player.wait(70)
@@ -121,9 +77,7 @@ test "each ending is announced as itself, in the hall and on the closing screen"
     (Outcome.died_out, "THE GIGGLE HAS DIED OUT"),
     (Outcome.uproar, "UPROAR!"),
   )
-  var player = Player.new()
-  player.app.game = bots.game_ending_in(outcome)
-  player.look()
+  var player = Player.playing(bots.game_ending_in(outcome))
   expect player.screen.lines()[22].trim() == headline
 
   now = player.app.game.now
@@ -139,7 +93,7 @@ test "each ending is announced as itself, in the hall and on the closing screen"
 }
 
 test "a giggle that ends with the procession wasn't heard during the welcome" {
-  var player = Player.new()
+  var player = Player.among_strangers()
   player.wait(20)
   player.press(right)
   player.wait(30)
@@ -149,8 +103,7 @@ test "a giggle that ends with the procession wasn't heard during the welcome" {
 }
 
 test "the family tree says when a friend caught it, and during which part" {
-  var player = Player.new()
-  player.app.game = Game.new(seating_with(friends: [27, 28]))
+  var player = Player.playing(Game.new(seating_with(friends: [27, 28])))
   for _ in 0..3 {
     player.wait(30)
     player.press(right)
@@ -164,8 +117,7 @@ test "the family tree says when a friend caught it, and during which part" {
 }
 
 test "after a win, r replays the same hall and n starts another" {
-  var player = Player.new()
-  player.app.game = bots.play(:careful, 0)
+  var player = Player.playing(bots.play(:careful, 0))
   player.wait(26)
   expect player.sees("THE GIGGLE LIVES!") and player.sees("as a Proper Fit of the Giggles.")
   (key, seed) = each(("r", u32(7)), ("n", u32(8)))
@@ -174,8 +126,7 @@ test "after a win, r replays the same hall and n starts another" {
 }
 
 test "the title screen waits for Space, which doesn't also nudge" {
-  var player = Player.new()
-  player.app = App.new(7)
+  var player = Player.new(App.new(7))
   player.wait(10)
   expect player.sees("You are a giggle") and player.app.game.now == 0
   player.press(" ")
@@ -183,7 +134,7 @@ test "the title screen waits for Space, which doesn't also nudge" {
 }
 
 test "nothing happens during a pause" {
-  var player = Player.new()
+  var player = Player.among_strangers()
   player.wait(10)
   before = player.app.game
   player.press("pls")
@@ -200,7 +151,7 @@ test "no keys, waits or window sizes leave the player without a way to quit" (
   rows: u8,
 ) {
   set_time_limit(120s)
-  var player = Player.new()
+  var player = Player.among_strangers()
   for (choice, beats) in steps {
     events = player.session.active_events().filter(event => event is not :key(:char('q' | 'Q'), _))
     player.session.send_event(events[choice % events.size])
@@ -215,45 +166,13 @@ test "no keys, waits or window sizes leave the player without a way to quit" (
 }
 
 test "the usher can be seen coming, and then glaring" {
-  var player = Player.new()
-  player.app.game = Game.new(seating_with(honkers: [24, 25, 26, 27]))
+  var player = Player.playing(Game.new(seating_with(honkers: [24, 25, 26, 27])))
   player.press(" l l l k")
   expect player.sees("!!! 33/22") and player.sees("[u_u]")
   player.wait(4)
   expect player.sees("[ò_ó]") and player.sees("Usher's visits 0/3")
   player.wait(4)
   expect player.sees("SHHH!") and player.sees("along row 3") and player.sees("Usher's visits 1/3")
-}
-
-// A game in hall 5, in which the player presses the next of `hops` every `pace` beats.
-data Script { hops: Text, pace: Int }
-
-const tall_game = Script { hops: "jhjjkhkkhh", pace: 15 }
-const long_game = Script { hops: "lllllkkhhhhh", pace: 15 }
-const slow_game = Script { hops: "lll", pace: 20 }
-
-fn Player.following(script: Script, beats: Int) -> Player {
-  var player = Player.new()
-  player.app.play(5)
-  for beat in 1..=beats {
-    player.wait(1)
-    if beat % script.pace == 0 and script.hops.get(beat / script.pace - 1) is some(key) {
-      player.press("{Char(key)}")
-    }
-  }
-
-  player
-}
-
-fn Player.at_the_close_of(script: Script) -> Player {
-  var player = Player.following(script, script.hops.size * script.pace)
-  while player.app.screen is :playing { player.wait(1) }
-  player
-}
-
-fn Player.resize(edit self, size: (Int, Int)) {
-  @session.resize(size)
-  @look()
 }
 
 // The closing screen's headings, each with the lines between it and the next.
@@ -340,18 +259,19 @@ test "the selected laugh stays selected and in view through any sizes, even thos
   var player = Player.at_the_close_of(long_game)
   player.press(right.repeat(12))
   for (columns, rows) in sizes + [(80, 23), (80, 24)] {
-    player.session.resize((Int(columns), Int(rows)))
-    frame = player.render()
-    highlights = frame.runs().flat_map(row => row.filter(run => run.style.reverse))
+    player.resize((Int(columns), Int(rows)))
+    highlights = player.frame.runs().flat_map(row => row.filter(run => run.style.reverse))
     if columns >= 80 and rows >= 24 {
       expect highlights.map(run => run.text) == ["•", "Mei"]
-      expect frame.text().lines()[rows - 1].contains("arrows explore")
+      expect player.screen.lines()[rows - 1].contains("arrows explore")
     }
   }
 }
 
 fn strip_at(beat: Int) -> Text {
-  Player.following(slow_game, beat).screen.lines()[2].trim_prefix(" Ahead ").trim_end()
+  var player = Player.in_hall_5()
+  player.follow(paced("lll", 20), until: beat)
+  player.screen.lines()[2].trim_prefix(" Ahead ").trim_end()
 }
 
 test "a label shrinks to its cover, and then to its bar, as the stars come closer" {
@@ -368,40 +288,13 @@ test "a label at the strip's end shows just its cover until all of it fits" {
 }
 
 test "with Caps Lock on, L hops, S stifles and P pauses" {
-  var player = Player.following(slow_game, 10)
+  var player = Player.in_hall_5()
+  player.wait(10)
   host = player.app.game.host
   player.press("LS")
   expect player.app.game.host == host + 1 and player.sees("is holding it in")
   player.press("P")
   expect player.sees("PAUSED")
-}
-
-type Scene = title | card | playing | paused | last_look | closing | won | total | too_small
-
-fn Player.at(scene: Scene) -> Player {
-  var player = Player.new()
-  player.wait(10)
-  match scene {
-    :title => player.app = App.new(7)
-    :card => player.app = App.on_tour(7, :wedding)
-    :playing => {}
-    :paused => player.press("p")
-    :last_look => player.wait(65)
-    :closing => {
-      player = Player.at_the_close_of(tall_game)
-      player.press(right)
-    }
-    :won | :total => {
-      player.app = App { ..App.on_tour(7, :funeral), game: winners.win(:funeral) }
-      player.app.show_family_tree()
-      player.look()
-      if scene is :total { player.press(enter) }
-    }
-    :too_small => player.resize((40, 10))
-  }
-
-  player.look()
-  player
 }
 
 test "on every screen, a capital does what its small letter does, and Q quits" {
@@ -431,18 +324,9 @@ test "the usher looks milder as soon as the noise is within the cover" {
     (113, " 24/22", "[ò_ó]"),
     (115, " 22/22", "[._.]"),
   )
-  player = Player.following(long_game, beat)
+  var player = Player.in_hall_5()
+  player.follow(long_game, until: beat)
   expect player.sees(meter) and player.sees(face)
-}
-
-fn Player.on_tour(seed: u32, first: Ceremony) -> Player {
-  var player = Player { app: App.on_tour(seed, first), session: ui.Session.new((80, 24)) }
-  player.look()
-  player
-}
-
-fn Player.wait_for_the_close(edit self) {
-  while @app.screen is :playing { @wait(1) }
 }
 
 fn Player.is_told_how_to_crack(self) -> Bool {
@@ -499,23 +383,11 @@ test "a pause on tour has all the usual instructions, and explains cracking too"
 test "on tour, r and n replay this ceremony at once, in the same hall or the next" {
   var player = Player.on_tour(5, :wedding)
   player.press(" ")
-  player.wait_for_the_close()
+  player.play_to_the_close()
   expect not player.sees("t tour")
   (key, seed) = each(("tr", u32(5)), ("tn", u32(6)))
   player.press(key)
   expect player.app == App { ..App.on_tour(seed, :wedding), screen: :playing }
-}
-
-// Presses the ticket's keys for this ceremony, from its first beat to its closing screen.
-fn Player.win(edit self) {
-  for key in winners.winning_keys(@app.game.ceremony).chars {
-    @wait(5)
-    if key != '.' {
-      @press(if key == '_' { " " } else { "{key}" })
-    }
-  }
-
-  @wait_for_the_close()
 }
 
 // The lines of the total's screen that have a score, with single spaces.
@@ -525,28 +397,27 @@ fn Player.scores(self) -> List<Text> {
 
 test "a whole tour banks each ceremony once, however often the wedding is replayed" {
   set_time_limit(120s)
-  var player = Player.on_tour(5, :awards)
-  player.press(" ")
-  player.win()
+  var player = Player.before_the_mayor()
+  player.play_to_the_close(winners.script(:awards))
   expect player.sees("Score 10,845  ·  67 laughs") and player.sees("enter go on")
   player.press(enter)
   expect player.sees("Gerald's Wedding") and player.sees("2 of 3, in hall 6")
   player.press(" ")
   expect player.sees("2:00 to go")
-  player.win()
+  player.play_to_the_close(winners.script(:wedding))
   if each(false, true) {
     player.press("r")
-    player.wait_for_the_close()
+    player.play_to_the_close()
     player.press(enter)
     expect player.sees("THE GIGGLE HAS DIED OUT") and not player.sees("enter")
     player.press("r")
-    player.win()
+    player.play_to_the_close(winners.script(:wedding))
   }
 
   expect player.sees("Score 10,679  ·  54 laughs")
   player.press("{enter}{enter} ")
   expect player.sees("2:16 to go") and player.app.seed == 7
-  player.win()
+  player.play_to_the_close(winners.script(:funeral))
   expect player.sees("Score 10,889  ·  57 laughs")
   player.press("{enter}{enter}rn ")
   expect player.scores() == [
@@ -561,7 +432,7 @@ test "a tour that opens at the funeral ends with one score, and t then starts af
   set_time_limit(120s)
   var player = Player.on_tour(7, :funeral)
   player.press(" ")
-  player.win()
+  player.play_to_the_close(winners.script(:funeral))
   player.press(enter)
   expect player.scores() == ["The President's Funeral 10,889", "Total 10,889"]
   expect player.sees("t new tour in hall 7")
@@ -573,10 +444,10 @@ test "n keeps what's banked, and the next ceremony follows the hall that was won
   var player = Player.on_tour(5, :awards)
   for ceremony in [Ceremony.awards, :wedding] {
     player.press(" ")
-    player.wait_for_the_close()
+    player.play_to_the_close()
     player.press("n")
     player.app.game = winners.win(ceremony)
-    player.wait_for_the_close()
+    player.play_to_the_close()
     player.press(enter)
   }
 
@@ -594,7 +465,7 @@ test "Enter does nothing, and isn't offered, after a missed dignitary or a singl
 
   player.press(" ")
   expect player.sees("THE GIGGLE LIVES!")
-  player.wait_for_the_close()
+  player.play_to_the_close()
   before = player.app
   player.press(enter)
   expect player.app == before and player.sees("THE GIGGLE LIVES!")
@@ -606,7 +477,7 @@ test "the keys fit under a win in the last hall, and the hall after it is 0" {
   var player = Player.on_tour(4_294_967_295, :awards)
   player.app.game = winners.win(:awards)
   player.press(" ")
-  player.wait_for_the_close()
+  player.play_to_the_close()
   expect player.sees(
     " arrows explore   r replay hall 4294967295   n new hall   enter go on   q quit"
   )
@@ -615,75 +486,42 @@ test "the keys fit under a win in the last hall, and the hall after it is 0" {
   expect player.sees("2 of 3, in hall 0")
 }
 
-fn Player.until(edit self, beat: Int) { @wait(beat - @app.game.now) }
-
-// Presses each of the keys just after its beat.
-fn Player.follow(edit self, moves: [(Int, Str)]) {
-  for (beat, keys) in moves {
-    @until(beat)
-    @press(keys)
-  }
-}
-
-fn Player.before_the_mayor() -> Player {
-  var player = Player.on_tour(5, :awards)
-  player.press(" ")
-  player
-}
-
-fn Player.after_the_approach() -> Player {
-  var player = Player.before_the_mayor()
-  player.follow([(10, "k"), (20, "k"), (30, "l")])
-  expect player.sees("»Gus«")
-  player
-}
-
 fn Player.diamonds_at(edit self, beat: Int) -> Size {
-  @until(beat)
+  @wait_until(beat)
   @screen.count("♦")
-}
-
-fn Player.dies_out_at(edit self, beat: Int) -> Bool {
-  @until(beat - 1)
-  was_alive = not @sees("THE GIGGLE HAS DIED OUT")
-  @wait(1)
-  was_alive and @sees("THE GIGGLE HAS DIED OUT")
-}
-
-fn Player.select(edit self, laugh: Size) {
-  if edit @app.screen is :closing(_, selected) { selected = laugh }
-  @look()
 }
 
 fn Player.select_the_star(edit self) {
   hall = @app.game.hall
-  crack = hall.laughs.find_where(laugh => laugh.seat == 6) else panic("the Mayor never laughed")
-  @select(crack)
+  star = hall.laughs.find_where(laugh => laugh.seat == 6) else panic("the Mayor never laughed")
+  @select(star)
 }
 
 test "three bursts crack the Mayor, who pays, is loud and has a star on the map" {
-  var player = Player.after_the_approach()
+  var player = Player.before_the_mayor()
+  player.follow(approach)
+  expect player.sees("»Gus«")
   player.follow([(40, "l")])
   expect player.sees("»Gus«")
   expect player.sees("The Mayor is too dignified to hop to. Burst beside them until they crack.")
   expect player.diamonds_at(68) == 3 and player.sees("Gus is laughing out loud")
   expect player.diamonds_at(69) == 2
-  player.follow([(85, " ")])
+  player.follow(crack, until: 85)
   expect player.diamonds_at(86) == 1
-  player.follow([(90, "j"), (100, "l"), (125, " ")])
+  player.follow(crack)
   expect player.sees("Score 427 ") and player.sees("Cracked 0/1")
   expect player.diamonds_at(126) == 0 and player.sees("<o~o>")
   expect player.sees("Score 1,431 ") and player.sees(" 13/14") and player.sees("Cracked 1/1")
   expect player.sees("You've cracked the Mayor! +1,000")
-  player.until(134)
+  player.wait_until(134)
   expect player.sees("<^u^>") and player.sees(" 18/14")
-  expect player.dies_out_at(196)
+  expect player.dies_out_after(6.2s)
 
-  player.wait_for_the_close()
+  player.play_to_the_close()
   expect player.sees("Score 1,575  ·  8 laughs")
   expect player.sections()[0].1.sum(line => line.count("★")) == 1
   player.select_the_star()
-  expect player.render().runs().any(row => row.any(run => run.text == "★" and run.style.reverse))
+  expect player.frame.runs().any(row => row.any(run => run.text == "★" and run.style.reverse))
   expect player.sees("The Mayor caught it from Nigel, 0:12 in")
   before = player.app
   player.press(enter)
@@ -691,15 +529,15 @@ test "three bursts crack the Mayor, who pays, is loud and has a star on the map"
 }
 
 test "the Mayor has all three back ten seconds after the latest loss" {
-  var player = Player.after_the_approach()
-  player.follow([(40, "l"), (85, " "), (90, "j"), (130, "l"), (140, "s")])
+  var player = Player.before_the_mayor()
+  player.follow(approach + [(40, "l"), (85, " "), (90, "j"), (130, "l"), (140, "s")])
   expect player.diamonds_at(185) == 1 and player.diamonds_at(186) == 3
-  expect player.dies_out_at(195) and player.sees("Score 504 ")
+  expect player.dies_out_after(0.9s) and player.sees("Score 504 ")
 }
 
 test "a burst that becomes a snort before a beat has passed takes nothing from the Mayor" {
-  var player = Player.after_the_approach()
-  player.follow([(50, " s")])
+  var player = Player.before_the_mayor()
+  player.follow(approach + [(50, " s")])
   expect player.sees("Gus was stifled too late")
   while player.app.game.outcome() is none {
     expect player.diamonds_at(player.app.game.now + 1) == 3
@@ -707,13 +545,13 @@ test "a burst that becomes a snort before a beat has passed takes nothing from t
 }
 
 test "Gus and Nigel burst together and crack the Mayor, whose one source is Gus" {
-  var player = Player.after_the_approach()
-  player.follow([(40, "j"), (50, "l")])
+  var player = Player.before_the_mayor()
+  player.follow(approach + [(40, "j"), (50, "l")])
   expect player.diamonds_at(69) == 2
   player.follow([(88, "hk ")])
   expect player.sees("Score 391 ")
   expect player.diamonds_at(89) == 0 and player.sees("Score 896 ")
-  player.wait_for_the_close()
+  player.play_to_the_close()
   player.select_the_star()
   expect player.sees("The Mayor caught it from Gus")
   expect player.app.game.hall.laughs.count(laugh => laugh.seat == 6) == 1
@@ -721,32 +559,20 @@ test "Gus and Nigel burst together and crack the Mayor, whose one source is Gus"
 
 test "the usher turns the Mayor stony, with all three" {
   var player = Player.before_the_mayor()
-  player.follow([(10, "l"), (30, "l"), (40, "k"), (60, "l"), (70, "k")])
+  player.follow(glare, until: 70)
   expect player.diamonds_at(79) == 2
-  player.follow([(80, "l"), (90, "l"), (100, "j")])
+  player.follow(glare, until: 100)
   expect player.diamonds_at(109) == 1
-  player.follow([(110, "j"), (120, "j")])
+  player.follow(glare)
   expect player.diamonds_at(122) == 1 and player.diamonds_at(123) == 3
   expect player.sees("along row 1") and player.sees("<-_->")
-  expect player.dies_out_at(208) and player.sees("Score 736 ") and player.sees("Cracked 0/1")
-}
-
-// Follows the script from the game's first beat to its closing screen.
-fn Player.hop_through(edit self, script: Script) {
-  for key in script.hops.chars {
-    @wait(script.pace)
-    @press("{key}")
-  }
-
-  @wait_for_the_close()
+  expect player.dies_out_after(8.5s) and player.sees("Score 736 ") and player.sees("Cracked 0/1")
 }
 
 test "the single game in hall 5 has no dignitary and scores as before, and T then opens the tour" {
-  var player = Player.new()
-  player.app = App.new(5)
-  player.press(" ")
+  var player = Player.in_hall_5()
   expect player.sees("Percy") and not player.sees(each("<o_o>", "♦", "Cracked"))
-  player.hop_through(tall_game)
+  player.play_to_the_close(tall_game)
   expect player.sees("Score 1,311 ")
   player.press("T")
   expect player.sees("Awards for Excellence in Drainage") and player.sees("1 of 3, in hall 5")
@@ -782,14 +608,8 @@ test "whatever the player does, the tour banks just the wins that they leave by 
     match step {
       :win | :lose => if screen is :card | :playing {
         ceremony = player.app.game.ceremony
-        player.app.game = if step is :win {
-          winners.win(ceremony)
-        } else {
-          winners.play(ceremony, "")
-        }
-
-        player.app.show_family_tree()
-        player.look()
+        game = if step is :win { winners.win(ceremony) } else { winners.play(ceremony, []) }
+        player.skip_to_the_close_of(game)
       }
       :press_enter => player.press(enter)
       :press_space => player.press(" ")
@@ -822,27 +642,27 @@ test "w starts the same hall afresh from the selected guest, who then started it
   expect game.host == 34 and player.sees("»Boris«") and player.sees("Boris is quivering")
   expect game.hall.moods[24] is :calm and player.screen.count("o_o") == 49
   expect player.sees("Score 0 ") and player.sees("Breath ●●●●") and player.sees("2:36 to go")
-  expect player.dies_out_at(187)
+  expect player.dies_out_after(18.7s)
 
-  player.wait_for_the_close()
+  player.play_to_the_close()
   expect player.sees("Score 242  ·  4 laughs") and player.sees("Boris───Vera────Yuki────Omar")
   expect player.sees("Boris started it all, and still can't say why.")
 }
 
 test "the choice lasts for one game, so only w starts from Boris again" {
   var player = Player.after_starting_from_boris()
-  player.wait_for_the_close()
+  player.play_to_the_close()
   key = each("W", "r", "n", "t")
   player.press(key)
   match key {
     "W" => {
       expect player.sees("»Boris«")
-      player.wait_for_the_close()
+      player.play_to_the_close()
       expect player.sees("Score 242 ")
     }
     "r" => {
       expect player.sees("»Maud«")
-      player.hop_through(tall_game)
+      player.play_to_the_close(tall_game)
       expect player.sees("Score 1,311 ")
     }
     "n" => expect player.app.seed == 6 and player.app.game.host == 24 and player.sees("»Dot«")
@@ -856,16 +676,15 @@ test "a honker who starts it is twice as loud from the first beat" {
   expect player.offers("Mabel")
   player.press("w")
   expect player.app.game.host == 12 and player.sees("»Mabel«") and player.sees(" 2/22")
-  expect player.dies_out_at(109) and player.app.game.hall.laughs[1].began == 39
-  player.wait_for_the_close()
+  expect player.dies_out_after(10.9s) and player.app.game.hall.laughs[1].began == 39
+  player.play_to_the_close()
   player.press(right)
   expect player.sees("Score 62  ·  2 laughs") and player.sees("Leila caught it from Mabel")
 }
 
 test "after any ending, w leaves nothing of the old game's clock, score, breath or usher" {
-  var player = Player.new()
-  player.app.game = bots.game_ending_in(each(Outcome.all))
-  player.wait_for_the_close()
+  var player = Player.playing(bots.game_ending_in(each(Outcome.all)))
+  player.play_to_the_close()
   plan = player.app.game.hall.seating
   expect player.offers(plan.guests[24].name)
   player.press("w")
@@ -891,8 +710,7 @@ test "w starts from whoever it names, at every laugh of a tour but a dignitary's
   set_time_limit(120s)
   ceremony = each(Ceremony.all)
   var closing = Player.on_tour(5 + u32(Int(ceremony)), ceremony)
-  closing.app.game = winners.win(ceremony)
-  closing.app.show_family_tree()
+  closing.skip_to_the_close_of(winners.win(ceremony))
   hall = closing.app.game.hall
   for index, laugh in hall.laughs {
     var player = copy closing
@@ -916,8 +734,7 @@ test "at every laugh of a tour, the heading offers w if it works, and otherwise 
       .map(ceremony => winners.win(ceremony))
     else bots.wedding_where_a_dignitary_laughs_twice()
   var closing = Player.on_tour(5, game.ceremony)
-  closing.app.game = game
-  closing.app.show_family_tree()
+  closing.skip_to_the_close_of(game)
   for index in 0..game.hall.laughs.size {
     var player = copy closing
     player.select(index)
@@ -933,31 +750,32 @@ test "at every laugh of a tour, the heading offers w if it works, and otherwise 
 }
 
 test "on tour, w begins without a card, and Gus's burst takes one from the Mayor" {
-  var player = Player.after_the_approach()
-  expect player.dies_out_at(109)
-  player.wait_for_the_close()
+  var player = Player.before_the_mayor()
+  player.follow(approach)
+  expect player.dies_out_after(7.9s)
+  player.play_to_the_close()
   player.press(right.repeat(3))
   expect player.sees("Score 331 ") and player.offers("Gus")
   player.press("w")
   expect player.app.game.host == 5 and player.sees("»Gus«") and player.sees("Cracked 0/1")
   expect player.diamonds_at(38) == 3 and player.diamonds_at(39) == 2
-  expect player.dies_out_at(70)
-  player.wait_for_the_close()
+  expect player.dies_out_after(3.1s)
+  player.play_to_the_close()
   expect player.sees("Score 0  ·  1 laugh ")
 }
 
 test "w keeps what's banked, and a win that it began is banked like any other" {
   set_time_limit(120s)
   var player = Player.before_the_mayor()
-  player.win()
+  player.play_to_the_close(winners.script(:awards))
   player.press("{enter} ")
-  player.wait_for_the_close()
+  player.play_to_the_close()
   expect player.sees("Score 124 ") and player.offers("Dot")
   player.press("w")
-  player.win()
+  player.play_to_the_close(winners.script(:wedding))
   expect player.sees("Score 10,679 ")
   player.press("{enter} ")
-  player.win()
+  player.play_to_the_close(winners.script(:funeral))
   player.press(enter)
   expect player.scores().last() == "Total 32,413"
 }
@@ -965,11 +783,11 @@ test "w keeps what's banked, and a win that it began is banked like any other" {
 test "w gives up a win without banking it" {
   set_time_limit(120s)
   var player = Player.before_the_mayor()
-  player.win()
+  player.play_to_the_close(winners.script(:awards))
   expect player.sees("enter go on") and player.offers("Maud")
   player.press("w")
-  expect player.dies_out_at(109)
-  player.wait_for_the_close()
+  expect player.dies_out_after(10.9s)
+  player.play_to_the_close()
   before = player.app
   player.press(enter)
   expect player.app == before and player.sees("Score 62 ")
@@ -978,7 +796,7 @@ test "w gives up a win without banking it" {
 }
 
 fn Player.news_at(edit self, beat: Int) -> Text {
-  @until(beat)
+  @wait_until(beat)
   @screen.lines()[22].trim()
 }
 
@@ -987,25 +805,12 @@ fn Player.expect_news_until(edit self, end: Int, news: Str) {
   for beat in @app.game.now..end { expect @news_at(beat) == news }
 }
 
-fn Player.in_hall_5() -> Player {
-  var player = Player { app: App.new(5), session: ui.Session.new((80, 24)) }
-  player.look()
-  player.press(" ")
-  player
-}
-
-// The Mayor cracks on the next beat.
-fn Player.about_to_crack_the_mayor() -> Player {
-  var player = Player.after_the_approach()
-  player.follow([(85, " "), (90, "j"), (100, "l"), (125, " ")])
-  player
-}
-
 const crack_news = "You've cracked the Mayor! +1,000"
 const glare_news = "The usher glares along row 1, and it turns to stone."
 
 test "a crack's news outlasts a stifle" {
-  var player = Player.about_to_crack_the_mayor()
+  var player = Player.before_the_mayor()
+  player.follow(crack)
   expect player.news_at(126) == crack_news
   player.follow([(127, "s")])
   expect player.sees("Nigel was stifled too late, and snorts!")
@@ -1014,16 +819,15 @@ test "a crack's news outlasts a stifle" {
 }
 
 test "a crack's news outlasts a hop and a nudge, until a glare replaces it" {
-  var player = Player.about_to_crack_the_mayor()
-  player.follow([(130, "k"), (132, " ")])
+  var player = Player.before_the_mayor()
+  player.follow(crack + [(130, "k"), (132, " ")])
   player.expect_news_until(144, crack_news)
   expect player.news_at(144) == glare_news
 }
 
 test "a glare's news outlasts a nudge" {
   var player = Player.before_the_mayor()
-  player.follow([(10, "l"), (30, "l"), (40, "k"), (60, "l"), (70, "k"), (80, "l"), (90, "l")])
-  player.follow([(100, "j"), (110, "j"), (120, "j")])
+  player.follow(glare)
   expect player.news_at(122) != glare_news and player.news_at(123) == glare_news
   player.follow([(125, " ")])
   player.expect_news_until(148, glare_news)
@@ -1034,7 +838,7 @@ test "news that has stopped being true doesn't come back when it's true again" {
   var player = Player.in_hall_5()
   player.follow([(48, " ")])
   player.expect_news_until(50, "Maud can't be nudged any further.")
-  player.until(50)
+  player.wait_until(50)
   player.expect_news_until(55, "")
   key = each(right, " ")
   player.follow([(55, key)])
@@ -1048,7 +852,8 @@ fn Player.guest_line(self) -> Text {
 }
 
 test "friends aren't promised of a guest or a dignitary who has none" {
-  var player = Player.about_to_crack_the_mayor()
+  var player = Player.before_the_mayor()
+  player.follow(crack)
   expect player.guest_line() == "Nigel is laughing out loud."
   player.follow([(130, "k"), (132, " ")])
   expect player.guest_line() == "The Mayor is laughing out loud."
@@ -1065,7 +870,7 @@ test "friends are promised while one is giggling, and not once the only one is s
 test "friends are promised throughout a burst beside one who is calm" {
   var player = Player.in_hall_5()
   for beat in 37..=50 {
-    player.until(beat)
+    player.wait_until(beat)
     expect (player.guest_line() == "Maud is laughing out loud. Friends catch it!")
       == (38 <= beat < 50)
   }
@@ -1079,8 +884,8 @@ fn Player.last_heading(self) -> (Text, Text) {
 }
 
 test "the Mayor's laugh says why w does nothing, and Nigel's still offers it" {
-  var player = Player.about_to_crack_the_mayor()
-  player.wait_for_the_close()
+  var player = Player.before_the_mayor()
+  player.play_to_the_close(crack)
   player.press(right.repeat(5))
   expect player.sees("Score 1,575 ") and player.offers("Nigel")
   player.press(right)
@@ -1090,24 +895,6 @@ test "the Mayor's laugh says why w does nothing, and Nigel's still offers it" {
   expect player.app == before
   player.press("h")
   expect player.offers("Nigel") and not player.sees("dignitary")
-}
-
-// Lets time go by as the real loop does, which wakes for each timer, but `lateness` after it's due.
-fn Player.spend(edit self, time: Duration, lateness: Duration = 0s) {
-  var left = time
-  while left > 0s {
-    step = if @session.next_timeout() is some(due) { min(due + lateness, left) } else { left }
-    @session.advance(step)
-    @look()
-    left -= step
-  }
-}
-
-fn Player.dies_out_after(edit self, time: Duration) -> Bool {
-  @spend(time - 1ms)
-  was_alive = not @sees("THE GIGGLE HAS DIED OUT")
-  @spend(1ms)
-  was_alive and @sees("THE GIGGLE HAS DIED OUT")
 }
 
 test "play adds up between pauses, or shrinkings of the window, that are under a beat apart" {
@@ -1169,13 +956,12 @@ test "whatever the pattern of pauses and resizing, the clock is within a beat of
 }
 
 test "a new game has its first beat after a whole tenth of a second, however the last one ended" {
-  var player = Player.on_tour(5, :awards)
-  player.press(" ")
+  var player = Player.before_the_mayor()
   player.spend(30ms)
   player.press("pp")
   keys = each("r", "n", "w", "{enter} ")
   if keys.starts_with(enter) { player.app.game = winners.win(:awards) }
-  player.wait_for_the_close()
+  player.play_to_the_close()
   player.press(keys)
   player.spend(99ms)
   expect player.app.game.now == 0

@@ -1,12 +1,12 @@
-// The ticket's games that win the tour, in halls 5, 6 and 7.
+// Games that win the tour, in halls 5, 6 and 7.
 import ./bots { Move }
 import ./ceremony { Ceremony }
 import ./game { Game }
+import ./scripts { Script, paced }
 import ./seating { Seating }
 
-// There's one key for every half second, from 0.5. `_` is Space, and `.` is no key.
-pub fn winning_keys(ceremony: Ceremony) -> Text {
-  match ceremony {
+pub fn script(ceremony: Ceremony) -> Script {
+  keys: Text = match ceremony {
     :awards => "_l_k.l_shk_jslhlhl_s.hkjl._khl.shj...k._js..kj_.jkhljl_..l_l.k_l.k_s.jsk........"
       + "_......js_k._s..klh.......jk...jksjjk.s_.jh.h_k_k.k_jh...js.khl_ksjh.j..kj..h..l"
       + "_hh.lh.hll.shs....j.kj.l.jk..jhlshlh.k..jl._skkj_k..kjskk.jj.sk.s.j_kl.l.hl.h.j."
@@ -19,25 +19,28 @@ pub fn winning_keys(ceremony: Ceremony) -> Text {
       + "s....lk...kj_skhlshlh.j.k_.sjhl....hhlk.sjh..._kj..kk.j._kjkh.lh.l..h..l.h.s...."
       + "....._.hl..h.jkj.j....skl.hlhl"
   }
+
+  paced(keys, 5)
 }
 
-table move_for(key: Char) -> Move {
-  'h'  => :hop(:left)
-  'l'  => :hop(:right)
-  'k'  => :hop(:up)
-  'j'  => :hop(:down)
-  '_'  => :trick(:nudge)
-  's'  => :trick(:stifle)
-  else => :wait
+table move_for(key: Str) -> Move {
+  "h"  => :hop(:left)
+  "l"  => :hop(:right)
+  "k"  => :hop(:up)
+  "j"  => :hop(:down)
+  " "  => :trick(:nudge)
+  "s"  => :trick(:stifle)
+  else => panic("that key makes no move")
 }
 
 // Plays the keys in that ceremony's hall, and then waits for the end. `look` sees every beat.
-pub fn watch(ceremony: Ceremony, keys: Str, look: fn(Game)) -> Game {
-  var game = Game.on_tour(Seating.new(5 + Int(ceremony)), ceremony)
+pub fn watch(ceremony: Ceremony, keys: Script, look: fn(Game)) -> Game {
+  var game = Game.on_tour(Seating.new(5 + Int(ceremony)), ceremony), next = 0
   while game.outcome() is none {
     game.tick()
-    if game.now % 5 == 0 and keys.get(game.now / 5 - 1) is some(key) {
-      bots.make_move(edit game, move_for(Char(key)))
+    if keys.get(next) is some((beat, key)) and beat == game.now {
+      bots.make_move(edit game, move_for(key))
+      next += 1
     }
 
     look(game)
@@ -46,20 +49,20 @@ pub fn watch(ceremony: Ceremony, keys: Str, look: fn(Game)) -> Game {
   game
 }
 
-pub fn play(ceremony: Ceremony, keys: Str) -> Game {
+pub fn play(ceremony: Ceremony, keys: Script) -> Game {
   watch(ceremony, keys, _ => {})
 }
 
-pub fn win(ceremony: Ceremony) -> Game { play(ceremony, winning_keys(ceremony)) }
+pub fn win(ceremony: Ceremony) -> Game { play(ceremony, script(ceremony)) }
 
-test "the ticket's keys win each ceremony, with its score, its laughs and its cracks" {
+test "these keys win each ceremony, with its score, its laughs and its cracks" {
   (ceremony, score, laughs, cracks) = each(
     (Ceremony.awards, 10_845, 67, "Mayor 721"),
     (Ceremony.wedding, 10_679, 54, "Aunt 66, Vicar 211"),
     (Ceremony.funeral, 10_889, 57, "Duke 144, Widow 361, Judge 516"),
   )
   var seen = List<Text>()
-  game = watch(ceremony, winning_keys(ceremony), now => {
+  game = watch(ceremony, script(ceremony), now => {
     for seat, guest in now.hall.seating.guests {
       has_cracked = guest.is_dignitary and now.hall.composures[seat] is none
       if has_cracked and not seen.any(crack => crack.starts_with(guest.name)) {
