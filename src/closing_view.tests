@@ -2,6 +2,7 @@ import random
 import ./bots { Move }
 import ./fixtures { seating_with }
 import ./hall { Hall, Laugh }
+import ./reading
 import ./winners
 
 fn screen(game: Game, family: Family, selected: Size) -> Text {
@@ -89,29 +90,6 @@ test "the map and the close-up both follow the selected laugh" {
   }
 }
 
-// The map or the close-up, read back from the screen. `selected` is where the highlight begins.
-type Pane { heading: Text, cells: List<List<Char>>, selected: (Int, Int) }
-
-fn Pane.new(frame: Frame, title: Str) -> Pane {
-  (text, runs) = (frame.text(), frame.runs())
-  lines = text.lines()
-  top = lines.find_where(line => line.starts_with(" {title}")) else panic("there's no {title}")
-  var cells = List<List<Char>>(), highlights = List<(Int, Int)>()
-  for y, line in lines[top + 1..] {
-    if line.contains("┄") { break }
-    cells.push(line.pad_end(frame.columns).char_list()[1..frame.columns - 1])
-
-    var x = -1
-    for run in runs[top + 1 + y] {
-      if run.style.reverse { highlights.push((x, y)) }
-      x += run.text.char_count()
-    }
-  }
-
-  expect highlights.size == 1
-  Pane { heading: lines[top].cut_text("┄").0.trim(), cells, selected: highlights[0] }
-}
-
 // Gives a long game's laughs new sources, to make a tree that's too long for the map, too tall or
 // in between. Shows `look` the closing screen with each laugh selected, in a window of any size.
 fn browse_any_tree(seed: Int, look: fn(Frame, Hall, Family, Size)) {
@@ -141,15 +119,15 @@ test "every laugh is on the map or in its count, and the map takes the lines tha
 ) {
   set_time_limit(120s)
   browse_any_tree(seed, (frame, _, family, _) => {
-    map = Pane.new(frame, "The family tree")
-    drawn = map.cells.sum(line => line.count(cell => cell is '•' | '┬'))
-    expect map.heading == match family.members.size - drawn {
+    panes = reading.panes(frame)
+    drawn = panes.map.count("•┬")
+    expect panes.map.heading == match family.members.size - drawn {
       0 => "The family tree"
       1 => "The family tree (1 laugh out of view)"
       missing => "The family tree ({missing} laughs out of view)"
     }
 
-    (lines, close_up_lines) = (map.cells.size, Pane.new(frame, "Up close").cells.size)
+    (lines, close_up_lines) = (panes.map.cells.size, panes.close_up.cells.size)
     expect lines >= 7 and close_up_lines >= 7 and lines + close_up_lines == frame.rows - 10
     if lines > 7 { expect lines <= family.lane_count() }
     if close_up_lines > 7 { expect lines >= family.lane_count() }
@@ -158,33 +136,17 @@ test "every laugh is on the map or in its count, and the map takes the lines tha
   })
 }
 
-// Each run of letters, with its column and line.
-fn Pane.words(self) -> List<(Int, Int, Text)> {
-  var words = List<(Int, Int, Text)>()
-  for y, line in @cells {
-    var is_in_word = false
-    for x, cell in line {
-      is_letter = cell is 'A'..='Z' | 'a'..='z'
-      if is_letter and not is_in_word { words.push((x, y, "")) }
-      if is_letter { words[words.size - 1].2.push_char(cell) }
-      is_in_word = is_letter
-    }
-  }
-
-  words
-}
-
 test "every name is whole in the close-up, or else left out and pointed to by an arrow" (
   seed: Int,
 ) {
   set_time_limit(120s)
   browse_any_tree(seed, (frame, hall, family, selected) => {
-    (close_up, focus) = (Pane.new(frame, "Up close"), family.members[selected])
+    (close_up, focus) = (reading.panes(frame).close_up, family.members[selected])
     var names = List<(Int, Int, Text)>(), arrows = Set<Char>()
     for index, member in family.members {
       name = hall.seating.guests[hall.laughs[index].seat].name
-      x = close_up.selected.0 + 8 * (member.generation - focus.generation)
-      y = close_up.selected.1 + member.lane - focus.lane
+      x = close_up.highlights[0].0 + 8 * (member.generation - focus.generation)
+      y = close_up.highlights[0].1 + member.lane - focus.lane
       var beyond = List<Char>()
       if x < 0 { beyond.push('←') }
       if x + name.size > frame.columns - 2 { beyond.push('→') }
@@ -260,15 +222,15 @@ test "the map has a star for each crack, at the dignitary's first laugh" {
     firsts.push((family.members[first].generation, family.members[first].lane))
   }
 
-  cells = Pane.new(frame, "The family tree").cells
-  for y, line in cells {
+  map = reading.panes(frame).map
+  for y, line in map.cells {
     for x, cell in line {
       if cell == '★' { stars.push((x, y)) }
     }
   }
 
   expect stars.sorted() == firsts.sorted()
-  expect cells.sum(line => line.count(cell => cell is '•' | '┬' | '★')) == laughs.size
+  expect map.count("•┬★") == laughs.size
 }
 
 test "the key explains the star, and the totals count the cracks, only on tour" {
@@ -303,8 +265,8 @@ test "on tour, every laugh is on the map or in its count, with its own part's co
     var frame =
       Frame.new(if rng.chance(0.5) { (80, 24) } else { (80 + rng.below(50), 24 + rng.below(20)) })
     draw(edit frame, game, family, selected)
-    map = Pane.new(frame, "The family tree")
-    drawn = map.cells.sum(line => line.count(cell => cell is '•' | '┬' | '★'))
+    map = reading.panes(frame).map
+    drawn = map.count("•┬★")
     expect map.heading == map_heading(family.members.size - drawn)
 
     part = ceremony.part_at(game.hall.laughs[selected].began)

@@ -1,14 +1,19 @@
 import ./bots { Bot, Move }
 import ./fixtures { seating_with }
 import ./mood { Trick }
+import ./reading
 import ./seating { Seat, distance, neighbor, seat_count }
 import ./winners
 
-fn screen(game: Game) -> List<Text> {
+fn drawn(game: Game) -> Frame {
   var frame = Frame.new((80, 24))
   draw(edit frame, game)
-  frame.text().lines().map(line => Text(line))
+  frame
 }
+
+fn screen(game: Game) -> List<Text> { drawn(game).text().lines().map(line => Text(line)) }
+
+fn news_line(game: Game) -> Text { reading.news(drawn(game).text()) }
 
 test "throughout a game, the meter shows the noise and the cover that the usher judges by" {
   set_time_limit(120s)
@@ -92,27 +97,27 @@ test "news stays for two and a half seconds" {
   game.play_trick(:nudge)
   game.hop(:left)
   for _ in 0..24 { game.tick() }
-  expect screen(game)[22].contains("G23 has caught it.")
+  expect news_line(game) == "G23 has caught it."
   game.tick()
-  expect screen(game)[22].is_blank()
+  expect news_line(game) == ""
 }
 
 test "a giggle that has become a titter is no longer called too faint" {
   var game = Game.new(seating_with())
   game.hop(:left)
   for _ in 0..7 { game.tick() }
-  expect screen(game)[22].contains("too faint")
+  expect news_line(game).contains("too faint")
   game.tick()
-  expect screen(game)[21].contains("Hop to pass it on!") and screen(game)[22].is_blank()
+  expect screen(game)[21].contains("Hop to pass it on!") and news_line(game) == ""
 }
 
 test "a guest who refused a nudge in their burst isn't said to refuse one in their wheeze" {
   var game = Game.new(seating_with())
   for _ in 0..49 { game.tick() }
   game.play_trick(:nudge)
-  expect screen(game)[22].contains("can't be nudged")
+  expect news_line(game).contains("can't be nudged")
   game.tick()
-  expect screen(game)[21].contains("A nudge may revive them.") and screen(game)[22].is_blank()
+  expect screen(game)[21].contains("A nudge may revive them.") and news_line(game) == ""
 }
 
 test "the player isn't said to have all their breath back once they've spent some" {
@@ -159,8 +164,6 @@ fn is_true(news: Str, game: Game) -> Bool {
   true
 }
 
-fn news_line(game: Game) -> Text { screen(game)[22].trim() }
-
 type Delay = Int where 0 <= it < 25
 
 test "whenever a key is pressed, its news appears at once, and is true for as long as it stays" (
@@ -184,7 +187,7 @@ fn expect_news_of(game: Game, move: Move, delay: Delay) {
   var later = copy game
   bots.make_move(edit later, move)
   if later.news is some((news, _)) and later.news != game.news {
-    expect screen(later)[22].trim() == report(later, news)
+    expect news_line(later) == report(later, news)
   }
 
   for _ in 0..delay { later.tick() }
@@ -328,9 +331,7 @@ test "the bar of the host's time runs down, and never runs into their name" {
 
 // The style of the first run on that row that has the text.
 fn style_at(game: Game, row: Int, text: Str) -> Style? {
-  var frame = Frame.new((80, 24))
-  draw(edit frame, game)
-  frame.runs()[row].first_where(run => run.text.contains(text))?.style
+  drawn(game).runs()[row].first_where(run => run.text.contains(text))?.style
 }
 
 test "the meter is green as far as the cover, and red beyond it" {

@@ -78,7 +78,7 @@ test "each ending is announced as itself, in the hall and on the closing screen"
     (Outcome.uproar, "UPROAR!"),
   )
   var player = Player.playing(bots.game_ending_in(outcome))
-  expect player.screen.lines()[22].trim() == headline
+  expect player.news() == headline
 
   now = player.app.game.now
   epitaph = match outcome {
@@ -175,20 +175,6 @@ test "the usher can be seen coming, and then glaring" {
   expect player.sees("SHHH!") and player.sees("along row 3") and player.sees("Usher's visits 1/3")
 }
 
-// The closing screen's headings, each with the lines between it and the next.
-fn Player.sections(self) -> List<(Text, List<Text>)> {
-  var sections = List<(Text, List<Text>)>()
-  for line in @screen.lines() {
-    if line.cut_text(" ┄") is (heading, some(_)) {
-      sections.push((Text(heading.trim()), []))
-    } else if not sections.is_empty() {
-      sections[sections.size - 1].1.push(line)
-    }
-  }
-
-  sections
-}
-
 test "the map counts the laughs that it can't hold, and grows with the window" {
   var player = Player.at_the_close_of(tall_game)
   expect player.sees("Score 1,311  ·  19 laughs") and player.sees("9 generations")
@@ -196,12 +182,12 @@ test "the map counts the laughs that it can't hold, and grows with the window" {
 
   player.press(right)
   player.resize((120, 40))
-  [(heading, map), (_, close_up), _] = player.sections() else panic("there are three headings")
-  expect heading == "The family tree" and map.size == 9 and close_up.size == 21
-  expect map.sum(line => line.count("•") + line.count("┬")) == 19
+  panes = player.panes()
+  expect panes.map.heading == "The family tree" and panes.map.count("•┬") == 19
+  expect panes.map.cells.size == 9 and panes.close_up.cells.size == 21
   hall = player.app.game.hall
   for laugh in hall.laughs {
-    expect close_up.any(line => line.contains(hall.seating.guests[laugh.seat].name))
+    expect panes.close_up.names().has(hall.seating.guests[laugh.seat].name)
   }
 
   expect player.sees("Boris caught it from")
@@ -210,28 +196,20 @@ test "the map counts the laughs that it can't hold, and grows with the window" {
   expect player.sees("Boris caught it from")
 }
 
-fn Player.names_up_close(self) -> List<Text> {
-  var letters = ""
-  for char in @sections()[1].1.join(" ").chars {
-    letters.push_char(if char is 'A'..='Z' | 'a'..='z' { char } else { ' ' })
-  }
-
-  letters.words().map(word => Text(word))
-}
-
 test "names stay whole as the close-up scrolls, and its heading points to the rest" {
   var player = Player.at_the_close_of(long_game)
   expect player.sees("Score 1,423  ·  17 laughs") and player.sees("13 generations")
   guests = player.app.game.hall.seating.guests.map(guest => guest.name)
   for _ in 0..12 {
     player.press(right)
-    for name in player.names_up_close() { expect guests.has(name) }
-    expect player.names_up_close().any(name => player.sees(" {name} caught it from"))
+    shown = player.panes().close_up.names()
+    for name in shown { expect guests.has(name) }
+    expect shown.any(name => player.sees(" {name} caught it from"))
   }
 
   expect player.sees("Mei caught it from") and player.sees("Up close ← ┄")
   player.resize((120, 24))
-  names = player.names_up_close()
+  names = player.panes().close_up.names()
   expect player.sees("Up close ┄")
     and names.size == 17
     and names[0] == "Maud"
@@ -519,7 +497,7 @@ test "three bursts crack the Mayor, who pays, is loud and has a star on the map"
 
   player.play_to_the_close()
   expect player.sees("Score 1,575  ·  8 laughs")
-  expect player.sections()[0].1.sum(line => line.count("★")) == 1
+  expect player.panes().map.count("★") == 1
   player.select_the_star()
   expect player.frame.runs().any(row => row.any(run => run.text == "★" and run.style.reverse))
   expect player.sees("The Mayor caught it from Nigel, 0:12 in")
@@ -620,10 +598,6 @@ test "whatever the player does, the tour banks just the wins that they leave by 
     expect (player.app.screen is :total) == (next == 3)
     expect Int(player.app.game.ceremony) == min(next, 2)
   }
-}
-
-fn Player.offers(self, name: Str) -> Bool {
-  @screen.lines().any(line => line.trim_end().ends_with("┄ w start from {name}"))
 }
 
 fn Player.after_starting_from_boris() -> Player {
@@ -738,13 +712,13 @@ test "at every laugh of a tour, the heading offers w if it works, and otherwise 
   for index in 0..game.hall.laughs.size {
     var player = copy closing
     player.select(index)
-    (beginning, end) = player.last_heading()
-    expect beginning.ends_with("descendant") or beginning.ends_with("descendants")
+    caption = player.panes().caption
+    expect caption.heading.ends_with("descendant") or caption.heading.ends_with("descendants")
     player.press("w")
     if player.app.screen is :playing {
-      expect player.sees("»{end.trim_prefix("w start from ")}«")
+      expect player.sees("»{caption.offer.trim_prefix("w start from ")}«")
     } else {
-      expect end == "A dignitary can't start it"
+      expect caption.offer == "A dignitary can't start it"
     }
   }
 }
@@ -797,7 +771,7 @@ test "w gives up a win without banking it" {
 
 fn Player.news_at(edit self, beat: Int) -> Text {
   @wait_until(beat)
-  @screen.lines()[22].trim()
+  @news()
 }
 
 // Expects this news at every beat from now until just before `end`.
@@ -876,20 +850,15 @@ test "friends are promised throughout a burst beside one who is calm" {
   }
 }
 
-// The heading over the selected laugh's caption, as its beginning and its end.
-fn Player.last_heading(self) -> (Text, Text) {
-  lines = @screen.lines()
-  heading = lines[lines.size - 4]
-  (heading.cut_text("┄").0.trim(), heading.split_text("┄").list().last()?.trim() else "")
-}
-
 test "the Mayor's laugh says why w does nothing, and Nigel's still offers it" {
   var player = Player.before_the_mayor()
   player.play_to_the_close(crack)
   player.press(right.repeat(5))
   expect player.sees("Score 1,575 ") and player.offers("Nigel")
   player.press(right)
-  expect player.last_heading() == ("Generation 7, with 0 descendants", "A dignitary can't start it")
+  caption = player.panes().caption
+  expect caption.heading == "Generation 7, with 0 descendants"
+  expect caption.offer == "A dignitary can't start it"
   before = player.app
   player.press("w")
   expect player.app == before

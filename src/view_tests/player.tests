@@ -7,6 +7,7 @@ import ../ceremony { Ceremony }
 import ../fixtures { seating_with }
 import ../game { Game }
 import ../metronome { Metronome }
+import ../reading { Panes }
 import ../scripts { Script }
 import ../view
 import ../winners
@@ -163,6 +164,12 @@ pub fn Player.select(edit self, laugh: Size) {
 // What a player can see
 
 pub fn Player.sees(self, text: Str) -> Bool { @screen.contains(text) }
+
+pub fn Player.news(self) -> Text { reading.news(@screen) }
+
+pub fn Player.panes(self) -> Panes { reading.panes(@frame) }
+
+pub fn Player.offers(self, name: Str) -> Bool { @panes().caption.offer == "w start from {name}" }
 
 // Spends the time, and says whether the giggle died out in its last millisecond.
 pub fn Player.dies_out_after(edit self, time: Duration) -> Bool {
