@@ -171,6 +171,17 @@ pub fn Player.panes(self) -> Panes { reading.panes(@frame) }
 
 pub fn Player.offers(self, name: Str) -> Bool { @panes().caption.offer == "w start from {name}" }
 
+// Waits for the beat, and counts the ♦ in the hall.
+pub fn Player.diamonds_at(edit self, beat: Int) -> Size {
+  @wait_until(beat)
+  @screen.count("♦")
+}
+
+// The lines of the total's screen that have a score, with single spaces.
+pub fn Player.scores(self) -> List<Text> {
+  @screen.lines().filter(line => line.contains(",")).map(line => line.words().list().join(" "))
+}
+
 // Spends the time, and says whether the giggle died out in its last millisecond.
 pub fn Player.dies_out_after(edit self, time: Duration) -> Bool {
   @spend(time - 1ms)
