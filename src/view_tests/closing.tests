@@ -4,7 +4,7 @@ import ../ceremony { Ceremony }
 import ../fixtures { seating_with }
 import ../game { Game, Outcome }
 import ../scripts { long_game, tall_game }
-import ./player { Player, right }
+import ./player { Player, enter, right }
 
 test "the end is announced in the hall, and then the family tree appears" {
   var player = Player.among_strangers()
@@ -17,6 +17,22 @@ test "the end is announced in the hall, and then the family tree appears" {
   expect player.sees("G24 started it all") and player.sees("Generation 1, with 1 descendant ")
   player.press(right)
   expect player.sees("G25 caught it from G24, 0:01 in, during The Procession.")
+}
+
+test "no key hurries the last look at the hall, or holds it up" {
+  var player = Player.in_hall_5()
+  expect player.dies_out_after(10.9s)
+  player.spend(1.1s)
+  before = player.app
+  for key in ["p", "r", "n", " ", enter] {
+    player.press(key)
+    expect player.app == before
+  }
+
+  player.spend(1399ms)
+  expect player.app == before
+  player.spend(1ms)
+  expect player.sees("Score 62  ·  2 laughs  ·  2 guests  ·  2 generations")
 }
 
 test "each ending is announced as itself, in the hall and on the closing screen" {

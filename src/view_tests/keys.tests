@@ -1,7 +1,7 @@
 // What each key does, and on which screens.
 import ../app { App }
 import ../bots
-import ./player { Player, Scene, right }
+import ./player { Player, Scene, enter, right }
 
 test "arrows and letters both hop" {
   var player = Player.among_strangers()
@@ -50,6 +50,17 @@ test "the title screen waits for Space, which doesn't also nudge" {
   expect player.sees("is quivering") and player.sees("Breath ●●●●")
 }
 
+test "Space, Enter and p each leave the title screen or a pause, and none of them nudges" {
+  var player = Player.new(App.new(5))
+  if each(false, true) {
+    player.press(" p")
+    expect player.sees("PAUSED")
+  }
+
+  player.press(each(" ", enter, "p"))
+  expect player.sees("Maud is quivering") and player.sees("Breath ●●●●")
+}
+
 test "the instructions explain breath, and end with the usher and the score" {
   player = Player.at(each(:title, :paused))
   expect player.sees("A nudge or a stifle costs one breath.")
@@ -77,6 +88,24 @@ test "after a win, r replays the same hall and n starts another" {
   (key, seed) = each(("r", u32(7)), ("n", u32(8)))
   player.press(each(key, key.upper_ascii()))
   expect player.app.game == App.new(seed).game and player.sees("2:36 to go")
+}
+
+test "a larger window has the title screen in its middle" {
+  var player = Player.new(App.new(5))
+  moved = player.screen.lines().map(line => Text((" ".repeat(10) + line).trim_end()))
+  player.resize((100, 30))
+  lines = player.screen.lines().map(line => Text(line.trim_end()))
+  expect lines[3..27] == moved and (lines[..3] + lines[27..]).all(line => line.is_empty())
+}
+
+test "too small a window only asks for more room, and Space does nothing there" {
+  var player = Player.new(App.new(5))
+  title = player.screen
+  player.resize((79, 24))
+  player.press(" ")
+  expect player.screen.trim() == "Please make the window at least 80 by 24, or press q to quit."
+  player.resize((80, 24))
+  expect player.screen == title
 }
 
 test "no keys, waits or window sizes leave the player without a way to quit" (

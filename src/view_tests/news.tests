@@ -1,5 +1,6 @@
 // What the line of news says, and for how long.
-import ../scripts { crack, glare }
+import ../scripts { Script, crack, glare, paced }
+import ../seating { distance }
 import ./player { Player, right }
 
 const crack_news = "You've cracked the Mayor! +1,000"
@@ -51,4 +52,56 @@ test "news that has stopped being true doesn't come back when it's true again" {
   player.follow([(55, key)])
   expect player.sees(if key == " " { "Maud is laughing out loud" } else { "»Quinn«" })
   player.expect_news_until(80, "")
+}
+
+test "of two gigglers who are as near, the player lives on in the one in front or to the left" {
+  (keys, beat, name, other): (Script, Int, Str, Str) = each(
+    ([(30, "h"), (40, right)], 70, "Edna", "Quinn"),
+    ([(10, "j"), (15, " ")], 47, "Maud", "Vera"),
+  )
+  var player = Player.in_hall_5()
+  player.follow(keys, until: beat - 1)
+  left_behind = player.app.game.host
+  expect player.news_at(beat) == "You live on in {name}."
+
+  game = player.app.game
+  seat =
+    game.hall.seating.guests.find_where(guest => guest.name == other) else panic("no such guest")
+  expect game.hall.moods[seat] is :giggling(_)
+  expect distance(left_behind, seat) == distance(left_behind, game.host)
+}
+
+test "perfect timing is news for its whole time, unless a breath is spent" {
+  var player = Player.in_hall_5()
+  player.follow([(30, right), (60, right), (90, right), (100, " ")])
+  end = each(125, 105)
+  player.expect_news_until(end, "Perfect timing! +200, and you have all your breath back.")
+  player.wait_until(end)
+  if end == 105 {
+    player.press("s")
+    expect player.guest_line() == "Ada was stifled too late, and snorts!"
+  }
+
+  player.expect_news_until(130, "")
+}
+
+test "a hop off the back of the hall does nothing, and leaves the news" {
+  var player = Player.in_hall_5()
+  player.follow([(10, "j"), (40, "j"), (50, right), (60, right), (70, "h")])
+  expect player.guest_line() == "Jun is tittering. Hop to pass it on!"
+  expect [35, 44, 46].all(seat => player.app.game.hall.moods[seat] is :giggling(_))
+  player.wait_until(75)
+  before = player.app
+  player.press("j")
+  expect player.app == before
+  player.expect_news_until(85, "Kofi has caught it.")
+  expect player.news_at(85) == ""
+}
+
+test "the player is out of breath until one is back" {
+  var player = Player.in_hall_5()
+  player.follow(paced("s_hs_s", 2))
+  expect player.guest_line().starts_with("Edna is laughing out loud.")
+  player.expect_news_until(22, "You're out of breath.")
+  expect player.news_at(22) == "" and player.sees("Breath ●○○○")
 }

@@ -70,11 +70,6 @@ test "the usher looks milder as soon as the noise is within the cover" {
   expect player.sees(meter) and player.sees(face)
 }
 
-// What the screen says of the player's guest, between the bar of their time and the breath.
-fn Player.guest_line(self) -> Text {
-  @screen.lines()[21].cut_text("Breath").0.trim().cut(' ').1 else panic("the player has no guest")
-}
-
 test "friends aren't promised of a guest or a dignitary who has none" {
   var player = Player.before_the_mayor()
   player.follow(crack)

@@ -167,6 +167,11 @@ pub fn Player.sees(self, text: Str) -> Bool { @screen.contains(text) }
 
 pub fn Player.news(self) -> Text { reading.news(@screen) }
 
+// What the screen says of the player's guest, between the bar of their time and the breath.
+pub fn Player.guest_line(self) -> Text {
+  @screen.lines()[21].cut_text("Breath").0.trim().cut(' ').1 else panic("the player has no guest")
+}
+
 pub fn Player.panes(self) -> Panes { reading.panes(@frame) }
 
 pub fn Player.offers(self, name: Str) -> Bool { @panes().caption.offer == "w start from {name}" }
