@@ -5,11 +5,12 @@ import ./game { Game, Outcome }
 import ./mood { Trick }
 import ./seating { Direction, Seating, neighbor }
 
-pub type Move = wait | hop(Direction) | trick(Trick)
+pub type Move = hop(Direction) | trick(Trick)
 pub type Bot = idle | masher | careful | rowdy
 
-const moves: List<Move> = [
-  :wait,
+// All that a bot can do on its turn, where none is to press no key.
+const moves: List<Move?> = [
+  none,
   :hop(:left),
   :hop(:right),
   :hop(:up),
@@ -23,33 +24,27 @@ const beats_per_move = 4
 
 pub fn make_move(edit game: Game, move: Move) {
   match move {
-    :wait => {}
     :hop(direction) => game.hop(direction)
     :trick(trick) => game.play_trick(trick)
   }
 }
 
-pub fn play(bot: Bot, seed: Int) -> Game {
-  watch(bot, seed, _ => {})
+// Plays the single game, or else that ceremony of the tour.
+pub fn play(bot: Bot, seed: Int, tour: Ceremony? = none) -> Game {
+  watch(bot, seed, tour, _ => {})
 }
 
 // Plays a whole game, and shows it to `look` after each turn.
-pub fn watch(bot: Bot, seed: Int, look: fn(Game)) -> Game {
-  watch_from(Game.new(Seating.new(seed)), bot, seed, look)
-}
-
-pub fn watch_on_tour(ceremony: Ceremony, bot: Bot, seed: Int, look: fn(Game)) -> Game {
-  watch_from(Game.on_tour(Seating.new(seed), ceremony), bot, seed, look)
-}
-
-fn watch_from(take game: Game, bot: Bot, seed: Int, look: fn(Game)) -> Game {
+pub fn watch(bot: Bot, seed: Int, tour: Ceremony?, look: fn(Game)) -> Game {
+  plan = Seating.new(seed)
+  var game = if tour is some(ceremony) { Game.on_tour(plan, ceremony) } else { Game.new(plan) }
   var rng = random.new(seed)
   while game.outcome() is none {
-    move = match bot {
-      :idle => Move.wait
+    move: Move? = match bot {
+      :idle => none
       :masher => moves[rng.below(moves.size)]
       :careful => careful_move(game)
-      :rowdy => if way_to_calm(game) is some(way) { Move.hop(way) } else { Move.wait }
+      :rowdy => way_to_calm(game).map(way => Move.hop(way))
     }
 
     take_turn(edit game, move)
@@ -59,42 +54,42 @@ fn watch_from(take game: Game, bot: Bot, seed: Int, look: fn(Game)) -> Game {
   game
 }
 
-// Searches for its game, so that a change of balance needn't change the tests that use it.
-pub fn game_ending_in(outcome: Outcome) -> Game {
-  for seed in 0..20 {
-    for bot in Bot.all {
-      game = play(bot, seed)
-      if game.outcome() == outcome { return game }
+// Searches for a game, so that a change of balance needn't change the tests that use it.
+fn find_game(tour: Ceremony?, players: [Bot], is_wanted: fn(Game) -> Bool) -> Game {
+  for seed in 0..200 {
+    for bot in players {
+      game = play(bot, seed, tour)
+      if is_wanted(game) { return game }
     }
   }
 
-  panic("no bot's game ends that way")
+  panic("no bot plays such a game")
+}
+
+pub fn game_ending_in(outcome: Outcome) -> Game {
+  find_game(none, Bot.all, game => game.outcome() == outcome)
 }
 
 // A game that reaches the end of the wedding with only the Aunt cracked.
 pub fn wedding_that_misses_the_vicar() -> Game {
-  for seed in 0..200 {
-    game = watch_on_tour(:wedding, :careful, seed, _ => {})
-    if game.outcome() == :survived and game.hall.straight_faces() == [2] { return game }
-  }
-
-  panic("no bot's game ends that way")
+  find_game(:wedding, [:careful], game => {
+    game.outcome() == :survived and game.hall.straight_faces() == [2]
+  })
 }
 
 pub fn wedding_where_a_dignitary_laughs_twice() -> Game {
-  for seed in 0..200 {
-    game = watch_on_tour(:wedding, :careful, seed, _ => {})
+  find_game(:wedding, [:careful], game => {
     hall = game.hall
     for index, laugh in hall.laughs {
-      if hall.seating.guests[laugh.seat].is_dignitary and not hall.is_crack(index) { return game }
+      if hall.seating.guests[laugh.seat].is_dignitary and not hall.is_crack(index) { return true }
     }
-  }
 
-  panic("no bot's game has that")
+    false
+  })
 }
 
-fn take_turn(edit game: Game, move: Move) {
-  make_move(edit game, move)
+fn take_turn(edit game: Game, choice: Move?) {
+  if choice is some(move) { make_move(edit game, move) }
   for _ in 0..beats_per_move { game.tick() }
 }
 
@@ -111,14 +106,14 @@ pub fn play_with_foresight(seed: Int) -> Game {
   game
 }
 
-fn worth(take game: Game, plan: [Move]) -> (Bool, Int, Int) {
+fn worth(take game: Game, plan: [Move?]) -> (Bool, Int, Int) {
   for move in plan { take_turn(edit game, move) }
   (game.outcome() != :died_out, -game.visits, game.score)
 }
 
 // Uses only what the screen shows. It spreads the giggle while there's cover to spare or the giggle
 // is about to die, and otherwise stifles whoever is next to burst.
-fn careful_move(game: Game) -> Move {
+fn careful_move(game: Game) -> Move? {
   hall = game.hall
   giggle = hall.moods[game.host].giggle() else panic("the game is over")
   soon = if game.now + 40 < game.ceremony.total_beats() { game.now + 40 } else { game.now }
@@ -147,7 +142,7 @@ fn careful_move(game: Game) -> Move {
     }
   }
 
-  :wait
+  none
 }
 
 // Prefers a guest who isn't a honker, and who has calm neighbors to go on to.

@@ -34,7 +34,7 @@ fn outline(ceremony: Ceremony) -> Text {
   programs[Int(ceremony)].map(part => "{part.kind.name} {part.cover}×{part.lines.size}").join(", ")
 }
 
-test "the wedding and the funeral have the parts that the owner asked for" {
+test "the wedding and the funeral have these parts, covers and numbers of lines" {
   expect outline(:wedding)
     == "music 20×3, speech 12×4, silence 6×2, music 18×3, speech 10×4, silence 5×3, "
       + "applause 30×2, speech 9×4, silence 4×3, applause 36×2"

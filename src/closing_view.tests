@@ -1,5 +1,5 @@
 import random
-import ./bots { Move }
+import ./bots
 import ./fixtures { seating_with }
 import ./hall { Hall, Laugh }
 import ./reading
@@ -24,12 +24,12 @@ test "wherever the player gives up, the epitaph names the part that had the last
   seed: Int,
 ) {
   set_time_limit(120s)
-  last_move = each(Move.wait, Move.trick(:nudge))
-  _ = bots.watch(each(:careful, :rowdy), seed, game => {
+  ends_with_a_nudge = each(false, true)
+  _ = bots.watch(each(:careful, :rowdy), seed, none, game => {
     if game.outcome() is not none { return }
 
     var abandoned = copy game, last_sound = game.now
-    bots.make_move(edit abandoned, last_move)
+    if ends_with_a_nudge { abandoned.play_trick(:nudge) }
     while abandoned.outcome() is none {
       if abandoned.hall.noise() > 0 { last_sound = abandoned.now }
       abandoned.tick()
@@ -256,8 +256,7 @@ test "on tour, every laugh is on the map or in its count, with its own part's co
   seed: Int,
 ) {
   set_time_limit(120s)
-  game = bot.map(player => bots.watch_on_tour(ceremony, player, seed, _ => {}))
-    else winners.win(ceremony)
+  game = bot.map(player => bots.play(player, seed, ceremony)) else winners.win(ceremony)
   family = Family.new(game.hall.laughs)
   var rng = random.new(seed)
   for _ in 0..8 {

@@ -182,7 +182,7 @@ pub fn Hall.starting_seat(self, index: Size) -> Seat? {
   if @seating.guests[seat].is_dignitary { none } else { seat }
 }
 
-// The figures of NOTES.md. They're kept apart from Stage's table so that they can check it.
+// The figures of README.md. They're kept apart from Stage's table so that they can check it.
 spec fn loudness(mood: Mood) -> Int {
   :giggling(giggle) = mood else return 0
   match giggle.stage {
@@ -307,7 +307,7 @@ spec fn shakes_from(audience: Hall, way: Direction, seat: Seat, hushed_row: Int?
   if neighbor(seat, way) is some(from) and shakes(audience, from, seat, hushed_row) { 1 } else { 0 }
 }
 
-// The ticket's rules for one beat of a dignitary's composure, in its own figures.
+// One beat of a dignitary's composure, in README.md's figures, so that it can check Composure's.
 spec fn is_worn_down(was: Hall, seat: Seat, after: Composure?, hushed_row: Int?) -> Bool {
   before = was.composures[seat] else return after is none
   losses = shakes_from(was, :left, seat, hushed_row)

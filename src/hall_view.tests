@@ -44,7 +44,7 @@ test "a stony guest opens one eye for the last four seconds" {
 
 test "throughout a game, each seat shows its own guest's mood and name" {
   set_time_limit(120s)
-  _ = bots.watch(each(:careful, :masher), 0, game => {
+  _ = bots.watch(each(:careful, :masher), 0, none, game => {
     picture = Picture.new(game)
     for seat, guest in game.hall.seating.guests {
       expect faces_for(game.hall.moods[seat]).has(picture.near(seat, 1, 0, 3))
@@ -92,7 +92,7 @@ test "the usher walks up the aisle from the door, and glares along the row that 
 
 test "in the aisle, the usher is red just when his next step is forward" (seed: Int) {
   set_time_limit(120s)
-  _ = bots.watch(each(:careful, :rowdy), seed, game => {
+  _ = bots.watch(each(:careful, :rowdy), seed, none, game => {
     :listening(steps) = game.usher else return
     if steps == 0 or game.outcome() is not none { return }
 

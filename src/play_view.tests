@@ -17,7 +17,7 @@ fn news_line(game: Game) -> Text { reading.news(drawn(game).text()) }
 
 test "throughout a game, the meter shows the noise and the cover that the usher judges by" {
   set_time_limit(120s)
-  _ = bots.watch(each(:careful, :rowdy), 0, game => {
+  _ = bots.watch(each(:careful, :rowdy), 0, none, game => {
     (noise, cover) = (game.hall.noise(), game.part().cover)
     meter = screen(game)[3]
     expect meter.contains(" {noise}/{cover} ") and meter.contains("visits {game.visits}/3")
@@ -28,7 +28,7 @@ test "throughout a game, the meter shows the noise and the cover that the usher 
 
 test "throughout a game, the strip shows where each part and gaffe will come" {
   set_time_limit(120s)
-  _ = bots.watch(:careful, 0, game => {
+  _ = bots.watch(:careful, 0, none, game => {
     ceremony = game.ceremony
     strip = screen(game)[2].trim_prefix(" Ahead ").pad_end(72)
     for column in 1..72 {
@@ -169,23 +169,23 @@ type Delay = Int where 0 <= it < 25
 test "whenever a key is pressed, its news appears at once, and is true for as long as it stays" (
   bot: Bot,
   seed: Int,
-  move: Move,
+  move: Move?,
   delay: Delay,
 ) {
   set_time_limit(120s)
-  _ = bots.watch(bot, seed, game => expect_news_of(game, move, delay))
+  _ = bots.watch(bot, seed, none, game => expect_news_of(game, move, delay))
 }
 
-test "the news is as prompt and as true on tour" (ceremony: Ceremony, move: Move, delay: Delay) {
+test "the news is as prompt and as true on tour" (ceremony: Ceremony, move: Move?, delay: Delay) {
   set_time_limit(120s)
   _ = winners.watch(ceremony, winners.script(ceremony), game => {
     if game.now % 10 == 0 { expect_news_of(game, move, delay) }
   })
 }
 
-fn expect_news_of(game: Game, move: Move, delay: Delay) {
+fn expect_news_of(game: Game, move: Move?, delay: Delay) {
   var later = copy game
-  bots.make_move(edit later, move)
+  if move is some(key) { bots.make_move(edit later, key) }
   if later.news is some((news, _)) and later.news != game.news {
     expect news_line(later) == report(later, news)
   }
@@ -194,26 +194,29 @@ fn expect_news_of(game: Game, move: Move, delay: Delay) {
   expect is_true(news_line(later), later)
 }
 
-// Says whether a move has anything to tell, from what it did. A wait is one beat.
-fn is_newsworthy(move: Move, was: Game, now: Game) -> Bool {
-  match move {
-    :wait => now.host != was.host
+type Step = beat | key(Move)
+
+// Says whether a step has anything to tell, from what it did.
+fn is_newsworthy(step: Step, was: Game, now: Game) -> Bool {
+  match step {
+    :beat => now.host != was.host
       or now.visits > was.visits
       or now.hall.straight_faces() != was.hall.straight_faces()
-    :hop(way) => neighbor(was.host, way) is some(seat) and was.hall.moods[seat] is not :giggling(_)
-    :trick(_) => now.hall == was.hall or now.score > was.score
+    :key(:hop(way)) =>
+      neighbor(was.host, way) is some(seat) and was.hall.moods[seat] is not :giggling(_)
+    :key(:trick(_)) => now.hall == was.hall or now.score > was.score
   }
 }
 
-// Makes each move, and then waits, reading the news after every move and beat.
-fn follow_the_news(take game: Game, steps: [(Move, Delay)]) {
+// Takes each step, and then waits, reading the news after every key and beat.
+fn follow_the_news(take game: Game, steps: [(Step, Delay)]) {
   var line = news_line(game), told = game.news?.1 else 0
-  for move in steps.flat_map(((key, delay)) => [key] + List.filled(delay, Move.wait)) {
+  for step in steps.flat_map(((first, delay)) => [first] + List.filled(delay, Step.beat)) {
     was = game
-    if move is :wait { game.tick() } else { bots.make_move(edit game, move) }
+    if step is :key(move) { bots.make_move(edit game, move) } else { game.tick() }
     if game.outcome() is not none { return }
 
-    if is_newsworthy(move, was, game) {
+    if is_newsworthy(step, was, game) {
       (line, told) = (news_line(game), game.now)
       expect not line.is_empty() and is_true(line, game)
     } else {
@@ -223,7 +226,7 @@ fn follow_the_news(take game: Game, steps: [(Move, Delay)]) {
   }
 }
 
-type Steps = List<(Move, Delay)> where it.size <= 8
+type Steps = List<(Step, Delay)> where it.size <= 8
 
 test "whatever the keys, news stays until it's old, replaced or untrue, and then stays gone" (
   ceremony: Ceremony,
@@ -262,7 +265,7 @@ test "the screen calls for a nudge just when pressing Space would do what it say
   seed: Int,
 ) {
   set_time_limit(120s)
-  _ = bots.watch(bot, seed, game => {
+  _ = bots.watch(bot, seed, none, game => {
     lines = screen(game)
     var nudged = copy game
     nudged.play_trick(:nudge)
@@ -281,11 +284,7 @@ test "friends are promised just during a burst beside one who isn't stony" (
   seed: Int,
 ) {
   set_time_limit(120s)
-  if tour is some(ceremony) {
-    _ = bots.watch_on_tour(ceremony, bot, seed, game => expect_a_fair_promise(game))
-  } else {
-    _ = bots.watch(bot, seed, game => expect_a_fair_promise(game))
-  }
+  _ = bots.watch(bot, seed, tour, game => expect_a_fair_promise(game))
 }
 
 test "friends are promised as fairly throughout a tour that cracks every dignitary" {
@@ -347,7 +346,7 @@ test "the meter is green as far as the cover, and red beyond it" {
 }
 
 test "the strip has a color for each kind of part" {
-  game = bots.watch(:careful, 0, seen => {
+  game = bots.watch(:careful, 0, none, seen => {
     // The strip begins with the current part's label, unless a gaffe's stars cover it.
     color = style_at(seen, 2, if seen.ceremony.is_funny(seen.now) { "*" } else { "|" })?.color
     match seen.part().kind {
