@@ -1,7 +1,6 @@
 import ./bots
-import ./ceremony { Ceremony }
 import ./fixtures { seating_with }
-import ./winners
+import ./samples { Sample }
 
 // The places and the faces here are written out, so that they can check the drawing code's.
 type Picture { lines: List<List<Char>> }
@@ -42,15 +41,18 @@ test "a stony guest opens one eye for the last four seconds" {
   expect expression(:stony(each(1, 40))).0 == "-_o"
 }
 
-test "throughout a game, each seat shows its own guest's mood and name" {
+test "throughout a game, each seat shows its own guest's mood, name and composure" {
   set_time_limit(120s)
-  _ = bots.watch(each(:careful, :masher), 0, none, game => {
+  sample = each([Sample.single(:careful, 0), :single(:masher, 0)] + samples.wins(pace: 5))
+  sample.watch(game => {
     picture = Picture.new(game)
     for seat, guest in game.hall.seating.guests {
       expect faces_for(game.hall.moods[seat]).has(picture.near(seat, 1, 0, 3))
-      expect picture.near(seat, 0, 0, 1) == if guest.is_honker { `{` } else { "(" }
+      expect picture.near(seat, 0, 0, 1)
+        == if guest.is_dignitary { "<" } else if guest.is_honker { `{` } else { "(" }
       expect picture.near(seat, -1, 1, 7).trim()
         == if seat == game.host { "»{guest.name}«" } else { guest.name }
+      expect picture.near(seat, 0, -1, 7).count("♦") == (game.hall.composures[seat]?.left else 0)
     }
   })
 }
@@ -129,18 +131,4 @@ test "a dignitary's composure is over their head until they crack" {
   }
 
   expect Picture.new(game).near(25, 0, 0, 5) == "<o~o>"
-}
-
-test "throughout a tour, each seat shows its guest's mood, and only composure is shown as diamonds" {
-  set_time_limit(120s)
-  ceremony = each(Ceremony.all)
-  _ = winners.watch(ceremony, winners.script(ceremony), game => {
-    if game.now % 5 != 0 { return }
-    picture = Picture.new(game)
-    for seat, guest in game.hall.seating.guests {
-      expect faces_for(game.hall.moods[seat]).has(picture.near(seat, 1, 0, 3))
-      expect (picture.near(seat, 0, 0, 1) == "<") == guest.is_dignitary
-      expect picture.near(seat, 0, -1, 7).count("♦") == (game.hall.composures[seat]?.left else 0)
-    }
-  })
 }

@@ -2,6 +2,7 @@ import ./bots { Bot, Move }
 import ./fixtures { seating_with }
 import ./mood { Trick }
 import ./reading
+import ./samples { Sample }
 import ./seating { Seat, distance, neighbor, seat_count }
 import ./winners
 
@@ -15,14 +16,24 @@ fn screen(game: Game) -> List<Text> { drawn(game).text().lines().map(line => Tex
 
 fn news_line(game: Game) -> Text { reading.news(drawn(game).text()) }
 
-test "throughout a game, the meter shows the noise and the cover that the usher judges by" {
+test "throughout a game, the screen has its part, words, noise, cover, visits and count of cracks" {
   set_time_limit(120s)
-  _ = bots.watch(each(:careful, :rowdy), 0, none, game => {
-    (noise, cover) = (game.hall.noise(), game.part().cover)
-    meter = screen(game)[3]
+  sample = each([Sample.single(:careful, 0), :single(:rowdy, 0)] + samples.wins(pace: 1))
+  sample.watch(game => {
+    (lines, part, noise) = (screen(game), game.ceremony.part_at(game.now), game.hall.noise())
+    expect lines[0].starts_with("  {part.title}  ")
+    expect lines[1].contains(game.ceremony.words_at(game.now).trim())
+
+    // The meter shows what the usher judges by.
+    (meter, cover) = (lines[3], part.cover)
     expect meter.contains(" {noise}/{cover} ") and meter.contains("visits {game.visits}/3")
     expect meter.contains("!") == (noise > cover)
     expect meter.count("░") == max(cover - noise, 0) and meter.count("█") == min(noise, cover)
+
+    laughers = Set.of(game.hall.laughs.map(laugh => laugh.seat))
+    cracked = laughers.count(seat => game.hall.seating.guests[seat].is_dignitary)
+    expect lines[20].trim()
+      == if sample is :single(_, _) { "" } else { "Cracked {cracked}/{Int(game.ceremony) + 1}" }
   })
 }
 
@@ -169,29 +180,21 @@ type Delay = Int where 0 <= it < 25
 test "whenever a key is pressed, its news appears at once, and is true for as long as it stays" (
   bot: Bot,
   seed: Int,
+  ceremony: Ceremony,
   move: Move?,
   delay: Delay,
 ) {
   set_time_limit(120s)
-  _ = bots.watch(bot, seed, none, game => expect_news_of(game, move, delay))
-}
+  each(Sample.single(bot, seed), Sample.won(ceremony, pace: 10)).watch(game => {
+    var later = copy game
+    if move is some(key) { bots.make_move(edit later, key) }
+    if later.news is some((news, _)) and later.news != game.news {
+      expect news_line(later) == report(later, news)
+    }
 
-test "the news is as prompt and as true on tour" (ceremony: Ceremony, move: Move?, delay: Delay) {
-  set_time_limit(120s)
-  _ = winners.watch(ceremony, winners.script(ceremony), game => {
-    if game.now % 10 == 0 { expect_news_of(game, move, delay) }
+    for _ in 0..delay { later.tick() }
+    expect is_true(news_line(later), later)
   })
-}
-
-fn expect_news_of(game: Game, move: Move?, delay: Delay) {
-  var later = copy game
-  if move is some(key) { bots.make_move(edit later, key) }
-  if later.news is some((news, _)) and later.news != game.news {
-    expect news_line(later) == report(later, news)
-  }
-
-  for _ in 0..delay { later.tick() }
-  expect is_true(news_line(later), later)
 }
 
 type Step = beat | key(Move)
@@ -279,36 +282,27 @@ test "the screen calls for a nudge just when pressing Space would do what it say
 }
 
 test "friends are promised just during a burst beside one who isn't stony" (
-  tour: Ceremony?,
+  ceremony: Ceremony,
   bot: Bot,
   seed: Int,
 ) {
   set_time_limit(120s)
-  _ = bots.watch(bot, seed, tour, game => expect_a_fair_promise(game))
-}
+  sample = each([Sample.single(bot, seed), :toured(ceremony, bot, seed)] + samples.wins(pace: 5))
+  sample.watch(seen => {
+    var game = copy seen
+    game.play_trick(:nudge)  // This makes many more bursts to see.
+    (guests, moods, host) = (game.hall.seating.guests, game.hall.moods, game.host)
+    var can_be_caught = false
+    for seat in 0..seat_count {
+      is_friend = distance(seat, host) == 1 and guests[seat].party == guests[host].party
+      if is_friend and moods[seat] is not :stony(_) { can_be_caught = true }
+    }
 
-test "friends are promised as fairly throughout a tour that cracks every dignitary" {
-  set_time_limit(120s)
-  ceremony = each(Ceremony.all)
-  _ = winners.watch(ceremony, winners.script(ceremony), game => {
-    if game.now % 5 == 0 { expect_a_fair_promise(game) }
+    line = screen(game)[21]
+    is_bursting = moods[host].giggle()?.stage == :burst
+    expect line.contains(" {guests[host].subject()} is laughing out loud. ") == is_bursting
+    expect line.contains("Friends catch it!") == (is_bursting and can_be_caught)
   })
-}
-
-// Tries a nudge first, so as to see many more bursts.
-fn expect_a_fair_promise(take game: Game) {
-  game.play_trick(:nudge)
-  (guests, moods, host) = (game.hall.seating.guests, game.hall.moods, game.host)
-  var can_be_caught = false
-  for seat in 0..seat_count {
-    is_friend = distance(seat, host) == 1 and guests[seat].party == guests[host].party
-    if is_friend and moods[seat] is not :stony(_) { can_be_caught = true }
-  }
-
-  line = screen(game)[21]
-  is_bursting = moods[host].giggle()?.stage == :burst
-  expect line.contains(" {guests[host].subject()} is laughing out loud. ") == is_bursting
-  expect line.contains("Friends catch it!") == (is_bursting and can_be_caught)
 }
 
 test "a breath shows only once there's enough of it for a trick" {
@@ -393,20 +387,4 @@ test "the hall counts the cracks on tour, even at the end, and never in a single
   }
 
   expect screen(game)[20].trim() == "Cracked 0/2" and screen(single)[20].is_blank()
-}
-
-test "throughout a tour, the screen has this ceremony's part, words, cover and count of cracks" {
-  set_time_limit(120s)
-  ceremony = each(Ceremony.all)
-  _ = winners.watch(ceremony, winners.script(ceremony), game => {
-    if game.now % 10 != 9 { return }
-    (lines, part, guests) = (screen(game), ceremony.part_at(game.now), game.hall.seating.guests)
-    expect lines[0].starts_with("  {part.title}  ")
-      and lines[1].contains(ceremony.words_at(game.now).trim())
-    expect lines[3].contains(" {game.hall.noise()}/{part.cover} ")
-
-    cracked =
-      Set.of(game.hall.laughs.map(laugh => laugh.seat)).count(seat => guests[seat].is_dignitary)
-    expect lines[20].trim() == "Cracked {cracked}/{Int(ceremony) + 1}"
-  })
 }
