@@ -55,7 +55,8 @@ pub fn App.play_from_selected(edit self) {
 
   // Whatever is selected, it never sets a dignitary giggling.
   claim every seat in 0..seat_count {
-    if @game.hall.seating.guests[seat].is_dignitary and @game.hall.moods[seat] is :giggling(_) {
+    if @game.hall.seating.guests[seat].role is :dignitary
+        and @game.hall.moods[seat] is :giggling(_) {
       (old @game).hall.moods[seat] is :giggling(_)
     }
   }

@@ -81,7 +81,9 @@ pub fn wedding_where_a_dignitary_laughs_twice() -> Game {
   find_game(:wedding, [:careful], game => {
     hall = game.hall
     for index, laugh in hall.laughs {
-      if hall.seating.guests[laugh.seat].is_dignitary and not hall.is_crack(index) { return true }
+      if hall.seating.guests[laugh.seat].role is :dignitary and not hall.is_crack(index) {
+        return true
+      }
     }
 
     false
@@ -153,7 +155,7 @@ fn way_to_calm(game: Game) -> Direction? {
     exits = Direction.all.count(
       next => neighbor(seat, next) is some(other) and game.hall.moods[other] is :calm
     )
-    some((way, (exits > 0, not game.hall.seating.guests[seat].is_honker, exits)))
+    some((way, (exits > 0, game.hall.seating.guests[seat].role is not :honker(_), exits)))
   })
 
   choices.max_by(choice => choice.1)?.0

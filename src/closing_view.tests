@@ -217,7 +217,7 @@ test "the map has a star for each crack, at the dignitary's first laugh" {
 
   var firsts = List<(Int, Int)>(), stars = List<(Int, Int)>()
   for seat, guest in guests {
-    if not guest.is_dignitary { continue }
+    if guest.role is not :dignitary { continue }
     first = laughs.find_where(laugh => laugh.seat == seat) else panic("a winner cracks them all")
     firsts.push((family.members[first].generation, family.members[first].lane))
   }

@@ -1,5 +1,5 @@
 import ./hall { Laugh }
-import ./seating { Guest, Seat, Seating, seat_count }
+import ./seating { Guest, Role, Seat, Seating, seat_count }
 
 // A hall of strangers called G0, G1 and so on, apart from one party of friends.
 pub fn seating_with(
@@ -8,11 +8,17 @@ pub fn seating_with(
   dignitaries: [Seat] = [],
 ) -> Seating {
   Seating {
-    guests: List.filled_by(seat_count, seat => Guest {
-      name: "G{seat}",
-      party: if friends.has(seat) { -1 } else { seat },
-      is_honker: honkers.has(seat),
-      is_dignitary: dignitaries.has(seat),
+    guests: List.filled_by(seat_count, seat => {
+      party = if friends.has(seat) { friends[0] } else { seat }
+      role: Role = if dignitaries.has(seat) {
+        :dignitary
+      } else if honkers.has(seat) {
+        :honker(party)
+      } else {
+        :ordinary(party)
+      }
+
+      Guest { name: "G{seat}", role }
     }),
   }
 }

@@ -167,7 +167,9 @@ pub spec fn opens_in(game: Game, first: Int) -> Bool {
     and game.news is none
     and every seat in 0..seat_count {
       game.hall.moods[seat] == (if seat == first { Mood.giggling(Giggle.new(0)) } else { :calm })
-        and if game.hall.seating.guests[seat].is_dignitary { game.hall.composures[seat]?.left == 3 }
+        and if game.hall.seating.guests[seat].role is :dignitary {
+          game.hall.composures[seat]?.left == 3
+        }
     }
 }
 

@@ -212,7 +212,7 @@ test "on tour, dignitaries take their seats, and everyone else stays as they wer
   var newcomers = List<(Int, Text)>()
   for seat, guest in Game.on_tour(plan, ceremony).hall.seating.guests {
     if guest == plan.guests[seat] { continue }
-    expect guest.is_dignitary and not guest.is_honker
+    expect guest.role is :dignitary
     newcomers.push((seat, guest.name))
   }
 

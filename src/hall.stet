@@ -37,7 +37,7 @@ pub type Hall {
   // Only a dignitary has composure, and while they have any they've never giggled.
   claim every seat in 0..seat_count {
     if @composures[seat] is some(composure) {
-      @seating.guests[seat].is_dignitary and 1 <= composure.left <= 3
+      @seating.guests[seat].role is :dignitary and 1 <= composure.left <= 3
     }
   }
   claim every laugh in @laughs { @composures[laugh.seat] is none }
@@ -125,16 +125,16 @@ pub spec fn cracks_are_final(was: Hall, now: Hall) -> Bool {
 }
 
 pub fn Hall.new(take seating: Seating, first: Seat) -> Hall {
-  require not seating.guests[first].is_dignitary
+  require seating.guests[first].role is not :dignitary
 
   // Every dignitary begins with all three.
   claim every seat in 0..seat_count {
-    if seating.guests[seat].is_dignitary { result.composures[seat]?.left == 3 }
+    if seating.guests[seat].role is :dignitary { result.composures[seat]?.left == 3 }
   }
 
   var composures: Composures = [none; seat_count]
   for seat in 0..seat_count {
-    if seating.guests[seat].is_dignitary { composures[seat] = Composure {} }
+    if seating.guests[seat].role is :dignitary { composures[seat] = Composure {} }
   }
 
   var moods = [Mood.calm; seat_count]
@@ -144,7 +144,9 @@ pub fn Hall.new(take seating: Seating, first: Seat) -> Hall {
 
 pub fn Hall.giggler_count(self) -> Size { @moods.count(mood => mood is :giggling(_)) }
 
-pub fn Hall.dignitary_count(self) -> Size { @seating.guests.count(guest => guest.is_dignitary) }
+pub fn Hall.dignitary_count(self) -> Size {
+  @seating.guests.count(guest => guest.role is :dignitary)
+}
 
 // True if this guest has a friend who isn't stony.
 pub fn Hall.has_receptive_friend(self, seat: Seat) -> Bool {
@@ -169,17 +171,18 @@ pub fn Hall.straight_faces(self) -> List<Seat> {
 // A dignitary cracks with their first laugh.
 pub fn Hall.is_crack(self, index: Size) -> Bool {
   seat = @laughs[index].seat
-  @seating.guests[seat].is_dignitary and not @laughs[..index].any(earlier => earlier.seat == seat)
+  @seating.guests[seat].role is :dignitary
+    and not @laughs[..index].any(earlier => earlier.seat == seat)
 }
 
 // The seat of the guest who had this laugh, if a new game could open in them. It can't in a
 // dignitary, who would be giggling before they had lost any composure.
 pub fn Hall.starting_seat(self, index: Size) -> Seat? {
-  claim (result is none) == @seating.guests[@laughs[index].seat].is_dignitary
+  claim (result is none) == (@seating.guests[@laughs[index].seat].role is :dignitary)
   claim result is none or result == @laughs[index].seat
 
   seat = @laughs[index].seat
-  if @seating.guests[seat].is_dignitary { none } else { seat }
+  if @seating.guests[seat].role is :dignitary { none } else { seat }
 }
 
 // The figures of README.md. They're kept apart from Stage's table so that they can check it.
@@ -195,17 +198,20 @@ spec fn loudness(mood: Mood) -> Int {
 }
 
 pub fn Hall.noise_at(self, seat: Seat) -> Int {
-  spec who = @seating.guests[seat]
+  spec role = @seating.guests[seat].role
   claim result
-    == loudness(@moods[seat]) * if who.is_dignitary { 3 } else if who.is_honker { 2 } else { 1 }
+    == loudness(@moods[seat])
+      * if role is :dignitary { 3 } else if role is :honker(_) { 2 } else { 1 }
 
   // The player is never blamed for a guest who isn't giggling, or who is holding it in.
   claim (result != 0) == (@moods[seat] is :giggling(heard) and heard.stage is not :held)
 
   :giggling(giggle) = @moods[seat] else return 0
-  guest = @seating.guests[seat]
-  if guest.is_dignitary { return 3 * giggle.stage.noise }
-  if guest.is_honker { 2 * giggle.stage.noise } else { giggle.stage.noise }
+  match @seating.guests[seat].role {
+    :ordinary(_) => giggle.stage.noise
+    :honker(_) => 2 * giggle.stage.noise
+    :dignitary => 3 * giggle.stage.noise
+  }
 }
 
 pub fn Hall.noise(self) -> Int {
@@ -284,9 +290,9 @@ spec fn sets_off(audience: Hall, from: Seat, to: Seat, hushed_row: Int?) -> Bool
     and giggle.stage is :burst
     and audience.moods[to] is :calm
     and distance(from, to) == 1
-    and audience.seating.guests[from].party == audience.seating.guests[to].party
-    and not audience.seating.guests[from].is_dignitary
-    and not audience.seating.guests[to].is_dignitary
+    and audience.seating.guests[from].role is :ordinary(party) | :honker(party)
+    and audience.seating.guests[to].role is :ordinary(other) | :honker(other)
+    and party == other
     and hushed_row != row_of(from)
     and hushed_row != row_of(to)
 }

@@ -75,19 +75,18 @@ fn draw_guest(edit frame: Frame, game: Game, seat: Seat) {
   guest = game.hall.seating.guests[seat]
   feeling = game.hall.moods[seat]
   (features, sound, style) = expression(feeling)
-  is_honking = guest.is_honker and feeling is :giggling(giggle) and giggle.stage.is_catching
+  is_honking =
+    guest.role is :honker(_) and feeling is :giggling(giggle) and giggle.stage.is_catching
   frame.put(x + 3, y, if is_honking { "HONK" } else { sound }, style)
   if game.hall.composures[seat] is some(composure) {
     frame.put(x + 1, y, "♦".repeat(composure.left), palette.merry)
   }
 
   is_host = seat == game.host
-  face = if guest.is_dignitary {
-    "<{features}>"
-  } else if guest.is_honker {
-    "\{{features}}"
-  } else {
-    "({features})"
+  face = match guest.role {
+    :ordinary(_) => "({features})"
+    :honker(_) => "\{{features}}"
+    :dignitary => "<{features}>"
   }
 
   frame.put(x, y + 1, face, Style { ..style, reverse: is_host })

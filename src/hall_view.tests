@@ -48,8 +48,12 @@ test "throughout a game, each seat shows its own guest's mood, name and composur
     picture = Picture.new(game)
     for seat, guest in game.hall.seating.guests {
       expect faces_for(game.hall.moods[seat]).has(picture.near(seat, 1, 0, 3))
-      expect picture.near(seat, 0, 0, 1)
-        == if guest.is_dignitary { "<" } else if guest.is_honker { `{` } else { "(" }
+      expect picture.near(seat, 0, 0, 1) == match guest.role {
+        :ordinary(_) => "("
+        :honker(_) => `{`
+        :dignitary => "<"
+      }
+
       expect picture.near(seat, -1, 1, 7).trim()
         == if seat == game.host { "»{guest.name}«" } else { guest.name }
       expect picture.near(seat, 0, -1, 7).count("♦") == (game.hall.composures[seat]?.left else 0)
@@ -62,9 +66,9 @@ test "a line joins two guests just when they're friends" {
   (picture, guests) = (Picture.new(game), game.hall.seating.guests)
   for seat, guest in guests {
     expect (picture.near(seat, 5, 0, 2) == "══")
-      == (seat % 10 < 9 and guests[seat + 1].party == guest.party)
+      == (seat % 10 < 9 and guests[seat + 1].party() == guest.party())
     expect (picture.near(seat, 2, -1, 1) == "║")
-      == (seat >= 10 and guests[seat - 10].party == guest.party)
+      == (seat >= 10 and guests[seat - 10].party() == guest.party())
   }
 }
 

@@ -31,7 +31,7 @@ test "throughout a game, the screen has its part, words, noise, cover, visits an
     expect meter.count("░") == max(cover - noise, 0) and meter.count("█") == min(noise, cover)
 
     laughers = Set.of(game.hall.laughs.map(laugh => laugh.seat))
-    cracked = laughers.count(seat => game.hall.seating.guests[seat].is_dignitary)
+    cracked = laughers.count(seat => game.hall.seating.guests[seat].role is :dignitary)
     expect lines[20].trim()
       == if sample is :single(_, _) { "" } else { "Cracked {cracked}/{Int(game.ceremony) + 1}" }
   })
@@ -294,7 +294,7 @@ test "friends are promised just during a burst beside one who isn't stony" (
     (guests, moods, host) = (game.hall.seating.guests, game.hall.moods, game.host)
     var can_be_caught = false
     for seat in 0..seat_count {
-      is_friend = distance(seat, host) == 1 and guests[seat].party == guests[host].party
+      is_friend = distance(seat, host) == 1 and guests[seat].party() == guests[host].party()
       if is_friend and moods[seat] is not :stony(_) { can_be_caught = true }
     }
 

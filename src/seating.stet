@@ -9,7 +9,6 @@ pub const seat_count = row_count * row_size
 const max_party_size = 4
 const friendship_chance = 0.4
 const honker_count = 7
-const no_party = -1
 
 const names = """
   Ada Agnes Amir Basil Bea Boris Cecil Chidi Cleo Cyril Dev Dot Edna Elif Enid Felix Fern Gus Hana
@@ -81,20 +80,22 @@ pub fn neighbor(seat: Seat, direction: Direction) -> Seat? {
   if 0 <= row < row_count and 0 <= column < row_size { row * row_size + column } else { none }
 }
 
-pub data Guest {
-  name: Text,
-  party: Int,                  // Guests who came together have the same number.
-  is_honker: Bool = false,     // A honker's laugh is twice as loud.
-  is_dignitary: Bool = false,  // A dignitary's is three times as loud, and they have no friends.
+// Guests who came together have the same party. A dignitary has none, and so has no friends.
+pub type Role = ordinary(party: Int) | honker(party: Int) | dignitary
+
+pub data Guest { name: Text, role: Role }
+
+pub fn Guest.party(self) -> Int? {
+  if @role is :ordinary(party) | :honker(party) { party } else { none }
 }
 
 // What to call a guest within a sentence, and at its start.
 pub fn Guest.mention(self) -> Text {
-  if @is_dignitary { "the {@name}" } else { @name }
+  if @role is :dignitary { "the {@name}" } else { @name }
 }
 
 pub fn Guest.subject(self) -> Text {
-  if @is_dignitary { "The {@name}" } else { @name }
+  if @role is :dignitary { "The {@name}" } else { @name }
 }
 
 // The row counts from the front and the place from the left, and both start at 1.
@@ -104,11 +105,10 @@ pub data Seating { guests: List<Guest> } where guests.size == seat_count
 
 pub fn Seating.new(seed: Int) -> Seating {
   var rng = random.new(seed)
-  var guests = names.words().map(name => Guest { name, party: 0 })
+  var guests = names.words().map(name => Guest { name, role: :ordinary(0) })
   rng.shuffle(edit guests)
   for index, edit guest in guests {
-    guest.party = index
-    guest.is_honker = index < honker_count
+    guest.role = if index < honker_count { :honker(index) } else { :ordinary(index) }
   }
 
   rng.shuffle(edit guests)  // This scatters the honkers.
@@ -138,25 +138,22 @@ pub fn Seating.mention_all(self, seats: [Seat]) -> Text {
 // The dignitary replaces that seat's guest, and everyone else stays as they were.
 pub fn Seating.make_way_for(edit self, dignitary: Dignitary) {
   seat = (dignitary.row - 1) * row_size + dignitary.place - 1
-  @guests[seat] = Guest { name: dignitary.name, party: no_party, is_dignitary: true }
+  @guests[seat] = Guest { name: dignitary.name, role: :dignitary }
 }
 
 // Friends are neighbors who came in the same party.
 pub fn Seating.are_friends(self, a: Seat, b: Seat) -> Bool {
-  distance(a, b) == 1
-    and @guests[a].party == @guests[b].party
-    and not @guests[a].is_dignitary
-    and not @guests[b].is_dignitary
+  @guests[a].party() is some(party) and @guests[b].party() == party and distance(a, b) == 1
 }
 
 fn Seating.join_parties_if_small(edit self, a: Seat, b: Seat) {
-  (kept, joining) = (@guests[a].party, @guests[b].party)
-  if @guests.count(guest => guest.party == kept or guest.party == joining) > max_party_size {
-    return
-  }
+  (some(kept), some(joining)) = (@guests[a].party(), @guests[b].party()) else return
+  size =
+    @guests.count(guest => guest.party() is some(party) and (party == kept or party == joining))
+  if size > max_party_size { return }
 
   for edit guest in @guests {
-    if guest.party == joining { guest.party = kept }
+    if edit guest.role is :ordinary(party) | :honker(party) and party == joining { party = kept }
   }
 }
 

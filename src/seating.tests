@@ -18,13 +18,13 @@ test "guests have different names, each no wider than a face" (seed: Int) {
   guests = Seating.new(seed).guests
   expect Set.of(guests.map(guest => guest.name)).size == 50
   expect guests.all(guest => guest.name.size <= 5)
-  expect guests.count(guest => guest.is_honker) == 7
+  expect guests.count(guest => guest.role is :honker(_)) == 7
 }
 
 test "a party is small, and each of its guests sits beside a friend" (seed: Int) {
   seating = Seating.new(seed)
   for seat, guest in seating.guests {
-    size = seating.guests.count(other => other.party == guest.party)
+    size = seating.guests.count(other => other.party() == guest.party())
     has_friend = Direction.all.any(
       way => neighbor(seat, way) is some(other) and seating.are_friends(seat, other)
     )

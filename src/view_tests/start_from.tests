@@ -97,10 +97,10 @@ test "w starts from whoever it names, at every laugh of a tour but a dignitary's
     var player = copy closing
     player.select(index)
     (guest, before) = (hall.seating.guests[laugh.seat], player.app)
-    expect player.sees("start from") == not guest.is_dignitary
-    expect player.offers(guest.name) == not guest.is_dignitary
+    expect player.sees("start from") == (guest.role is not :dignitary)
+    expect player.offers(guest.name) == (guest.role is not :dignitary)
     player.press("w")
-    if guest.is_dignitary {
+    if guest.role is :dignitary {
       expect player.app == before
     } else {
       expect player.sees("»{guest.name}«") and player.screen.count("o_o") == 49
