@@ -151,7 +151,7 @@ fn careful_move(game: Game) -> Move? {
 fn way_to_calm(game: Game) -> Direction? {
   choices = Direction.all.filter_map(way => {
     seat = try neighbor(game.host, way)
-    if game.hall.moods[seat] is not :calm or game.hall.composures[seat] is not none { return none }
+    if game.hall.moods[seat] is not :calm or game.hall.has_straight_face(seat) { return none }
     exits = Direction.all.count(
       next => neighbor(seat, next) is some(other) and game.hall.moods[other] is :calm
     )

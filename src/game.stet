@@ -1,9 +1,9 @@
 // One ceremony, from the first quiver to its outcome. This module knows nothing about the screen.
 import ./ceremony { Beat, Ceremony, Part, beats_per_second }
 import ./hall {
-  Composures, Hall, cracks_are_final, dates_new_laughs, giggles_end_in_stone, keeps_the_record,
-  records_each_new_giggle, recovers_by, sources_were_giggling, spares_the_recovering,
-  spreads_by_bursts, wears_down_dignitaries,
+  Hall, cracks_are_final, dates_new_laughs, giggles_end_in_stone, has_just_cracked,
+  keeps_the_record, records_each_new_giggle, recovers_by, sources_were_giggling,
+  spares_the_recovering, spreads_by_bursts, wears_down_dignitaries,
 }
 import ./mood { Giggle, Mood, Trick, longest_remaining, recovery_time }
 import ./seating { Direction, Seat, Seating, distance, neighbor, row_of, seat_count }
@@ -206,13 +206,14 @@ pub fn Game.outcome(self) -> Outcome? {
 
 pub fn Game.is_won(self) -> Bool {
   claim result
-    == (@outcome() == :survived and every seat in 0..seat_count { @hall.composures[seat] is none })
+    == (@outcome() == :survived
+      and every seat in 0..seat_count { not @hall.has_straight_face(seat) })
 
-  @outcome() == :survived and @hall.composures.all(composure => composure is none)
+  @outcome() == :survived and @hall.straight_faces().is_empty()
 }
 
 spec fn can_hop(audience: Hall, from: Seat, to: Seat) -> Bool {
-  if audience.composures[to] is not none { return false }
+  if audience.has_straight_face(to) { return false }
   match audience.moods[to] {
     :giggling(_) => true
     :stony(_) => false
@@ -243,7 +244,7 @@ pub fn Game.hop(edit self, direction: Direction) {
 
   if @outcome() is not none { return }
   target = neighbor(@host, direction) else return
-  if @hall.composures[target] is not none { return @tell(:too_dignified(target)) }
+  if @hall.has_straight_face(target) { return @tell(:too_dignified(target)) }
   match @hall.moods[target] {
     :giggling(_) => {
       @host = target
@@ -326,21 +327,10 @@ fn Game.points_for_this_beat(self) -> Int {
   if gigglers >= 2 and @hall.noise() <= part.cover { gigglers * part.kind.daring } else { 0 }
 }
 
-// How many dignitaries have lost the last of their composure, in the seats before `end`.
-spec fn crack_count(was: Composures, now: Composures, end: Int) -> Int {
-  range_list(0, end)
-    .count(seat => 0 <= seat < seat_count and was[seat] is not none and now[seat] is none)
-}
-
-fn newly_cracked(was: Composures, now: Composures) -> List<Seat> {
-  claim result.size == crack_count(was, now, seat_count)
-
-  var seats = List<Seat>()
-  for seat in 0..seat_count {
-    if was[seat] is not none and now[seat] is none { seats.push(seat) }
-  }
-
-  seats
+// How many dignitaries have lost the last of their composure.
+spec fn crack_count(was: Hall, now: Hall) -> Int {
+  range_list(0, seat_count)
+    .count(seat => 0 <= seat < seat_count and has_just_cracked(was, now, seat))
 }
 
 // Lets one beat go by. The usher judges the noise that the player has just seen on the screen.
@@ -354,8 +344,7 @@ pub fn Game.tick(edit self) {
     @score
       == old @score
         + (old self).points_for_this_beat()
-        + 500 * crack_count((old @hall).composures, @hall.composures, seat_count)
-          * @part().kind.daring
+        + 500 * crack_count(old @hall, @hall) * @part().kind.daring
   }
 
   // A gaffe that has paid stays used until it's over.
@@ -414,7 +403,7 @@ pub fn Game.tick(edit self) {
   @now += 1
   @breath = min(@breath + 1, full_breath)
   if not @ceremony.is_funny(@now) { @has_used_gaffe = false }
-  composures = @hall.composures
+  straight_faces = @hall.straight_faces()
   @hall.tick(@now, hushed_row: if has_arrived { row } else { none })
   if @hall.moods[@host] is not :giggling(_) and nearest_giggler(@hall, @host) is some(refuge) {
     @host = refuge
@@ -423,7 +412,7 @@ pub fn Game.tick(edit self) {
 
   if has_arrived { @tell(:hushed(row)) }
 
-  cracked = newly_cracked(composures, @hall.composures)
+  cracked = straight_faces.filter(seat => not @hall.has_straight_face(seat))
   if not cracked.is_empty() {
     bonus = points_per_crack * cracked.size * @part().kind.daring
     @score += bonus
@@ -447,7 +436,7 @@ fn Game.is_still_true(self, news: News) -> Bool {
     :caught(_) | :hushed(_) | :cracked(_, _) => true
     :well_timed(_) => @breath == full_breath
     :bounced_off(seat) => @hall.moods[seat] is :stony(_)
-    :too_dignified(seat) => @hall.composures[seat] is not none
+    :too_dignified(seat) => @hall.has_straight_face(seat)
     :too_faint(seat) => @hall.moods[seat] is :giggling(giggle) and not giggle.stage.is_catching
     :carried_on(seat) => seat == @host
     :out_of_breath => @breath < breath_per_trick

@@ -120,7 +120,7 @@ pub spec fn giggles_end_in_stone(was: Hall, now: Hall) -> Bool {
 
 pub spec fn cracks_are_final(was: Hall, now: Hall) -> Bool {
   every seat in 0..seat_count {
-    if was.composures[seat] is none { now.composures[seat] is none }
+    if now.has_straight_face(seat) { was.has_straight_face(seat) }
   }
 }
 
@@ -142,6 +142,14 @@ pub fn Hall.new(take seating: Seating, first: Seat) -> Hall {
   Hall { seating, moods, composures, laughs: [Laugh { seat: first, began: 0, source: none }] }
 }
 
+// True of a dignitary who hasn't cracked.
+pub fn Hall.has_straight_face(self, seat: Seat) -> Bool {
+  // Other claims use this, and would otherwise share a slip in it with the code.
+  claim result == (@composures[seat] is not none)
+
+  @composures[seat] is not none
+}
+
 pub fn Hall.giggler_count(self) -> Size { @moods.count(mood => mood is :giggling(_)) }
 
 pub fn Hall.dignitary_count(self) -> Size {
@@ -158,11 +166,11 @@ pub fn Hall.has_receptive_friend(self, seat: Seat) -> Bool {
 
 // The seats of the dignitaries who haven't cracked.
 pub fn Hall.straight_faces(self) -> List<Seat> {
-  claim every seat in 0..seat_count { result.has(seat) == (@composures[seat] is not none) }
+  claim every seat in 0..seat_count { result.has(seat) == @has_straight_face(seat) }
 
   var seats = List<Seat>()
   for seat in 0..seat_count {
-    if @composures[seat] is not none { seats.push(seat) }
+    if @has_straight_face(seat) { seats.push(seat) }
   }
 
   seats
@@ -255,7 +263,7 @@ pub fn Hall.pass(edit self, from: Seat, to: Seat, now: Beat) -> Bool {
   claim result
     == (distance(from, to) == 1
       and (old @moods)[to] is :calm
-      and (old @composures)[to] is none
+      and not (old self).has_straight_face(to)
       and (old @moods)[from] is :giggling(giggle)
       and giggle.stage is :titter | :burst | :snort)
   claim if result { @moods[to] is :giggling(_) } else { self == old self }
@@ -264,7 +272,7 @@ pub fn Hall.pass(edit self, from: Seat, to: Seat, now: Beat) -> Bool {
   claim every other in 0..seat_count { other == to or @moods[other] == (old @moods)[other] }
 
   :giggling(source) = @moods[from] else return false
-  if @composures[to] is not none { return false }
+  if @has_straight_face(to) { return false }
   if not source.stage.is_catching or distance(from, to) != 1 or @moods[to] is not :calm {
     return false
   }
@@ -303,7 +311,7 @@ spec fn shakes(audience: Hall, from: Seat, to: Seat, hushed_row: Int?) -> Bool {
     and giggle.stage is :burst
     and giggle.left == 12
     and audience.moods[to] is :calm
-    and audience.composures[to] is not none
+    and audience.has_straight_face(to)
     and distance(from, to) == 1
     and hushed_row != row_of(from)
     and hushed_row != row_of(to)
@@ -338,8 +346,8 @@ pub spec fn wears_down_dignitaries(was: Hall, now: Hall, hushed_row: Int?) -> Bo
   }
 }
 
-spec fn has_just_cracked(was: Hall, now: Hall, seat: Seat) -> Bool {
-  was.composures[seat] is not none and now.composures[seat] is none
+pub spec fn has_just_cracked(was: Hall, now: Hall, seat: Seat) -> Bool {
+  was.has_straight_face(seat) and not now.has_straight_face(seat)
 }
 
 // Each new laugh was set off or cracked by its recorded source, and nobody who is set off escapes.
@@ -399,7 +407,13 @@ pub fn Hall.tick(edit self, now: Beat, hushed_row: Int? = none) {
 
     var culprit: Seat? = none
     if @composures[seat] is some(composure) {
-      (@composures[seat], culprit) = wear_down(composure, before, seat, hushed_row)
+      match wear_down(composure, before, seat, hushed_row) {
+        :holds(kept) => @composures[seat] = kept
+        :cracks(burster) => {
+          @composures[seat] = none
+          culprit = burster
+        }
+      }
     } else if before[seat] is :calm {
       culprit = bursting_friend(@seating, before, seat, hushed_row)
     }
@@ -415,17 +429,18 @@ pub fn Hall.tick(edit self, now: Beat, hushed_row: Int? = none) {
   }
 }
 
-// Returns a dignitary's composure a beat later, and if that cracks them, the seat that did it. If
-// several bursts begin at once, the first of them gets the credit, as among friends.
+// What a beat does to a dignitary.
+type Wear = holds(Composure) | cracks(culprit: Seat)
+
+// If several bursts begin at once and crack them, the first gets the credit, as among friends.
 fn wear_down(
   composure: Composure,
   moods: [Mood; seat_count],
   seat: Seat,
   hushed_row: Int?,
-) -> (Composure?, Seat?) {
-  // Only a crack has a culprit, who is a neighbor at the start of a burst and clear of the glare.
-  claim (result.0 is none) == (result.1 is not none)
-  claim if result.1 is some(from) {
+) -> Wear {
+  // The culprit is a neighbor at the start of a burst, and clear of the glare.
+  claim if result is :cracks(from) {
     distance(from, seat) == 1
       and moods[from] is :giggling(heard)
       and heard.is_starting_to_burst()
@@ -434,7 +449,7 @@ fn wear_down(
       and hushed_row != row_of(seat)
   }
 
-  if hushed_row == row_of(seat) { return (Composure {}, none) }
+  if hushed_row == row_of(seat) { return :holds(Composure {}) }
 
   var bursters = List<Seat>()
   for direction in Direction.all {
@@ -443,8 +458,8 @@ fn wear_down(
     if moods[other] is :giggling(giggle) and giggle.is_starting_to_burst() { bursters.push(other) }
   }
 
-  kept = composure.a_beat_later(bursters.size) else return (none, bursters[0])
-  (kept, none)
+  kept = composure.a_beat_later(bursters.size) else return :cracks(bursters[0])
+  :holds(kept)
 }
 
 // If several friends are laughing out loud, the first of them gets the credit.

@@ -64,7 +64,7 @@ test "these keys win each ceremony, with its score, its laughs and its cracks" {
   var seen = List<Text>()
   game = watch(ceremony, script(ceremony), now => {
     for seat, guest in now.hall.seating.guests {
-      has_cracked = guest.role is :dignitary and now.hall.composures[seat] is none
+      has_cracked = guest.role is :dignitary and not now.hall.has_straight_face(seat)
       if has_cracked and not seen.any(crack => crack.starts_with(guest.name)) {
         seen.push("{guest.name} {now.now}")
       }
