@@ -1,4 +1,6 @@
 // One ceremony, from the first quiver to its outcome. This module knows nothing about the screen.
+part game_news
+
 import ./ceremony { Beat, Ceremony, Part, beats_per_second }
 import ./hall {
   Hall, cracks_are_final, dates_new_laughs, giggles_end_in_stone, has_just_cracked,
@@ -19,22 +21,8 @@ pub const full_breath = 4 * breath_per_trick
 
 const points_per_gaffe = 200
 const points_per_crack = 500
-const news_time = 25  // beats
 
 pub type Outcome = survived | died_out | uproar
-
-// Something that the player should be told.
-pub type News =
-  | caught(Seat)
-  | bounced_off(Seat)
-  | too_dignified(Seat)
-  | too_faint(Seat)
-  | carried_on(Seat)
-  | hushed(row: Int)
-  | well_timed(points: Size)
-  | cracked(List<Seat>, points: Size)
-  | out_of_breath
-  | no_effect(Trick, Seat)
 
 pub type Game {
   pub readonly ceremony: Ceremony,
@@ -46,7 +34,7 @@ pub type Game {
   pub readonly breath: Size = full_breath,
   pub readonly score: Size = 0,
   has_used_gaffe: Bool = false,
-  pub readonly news: (News, Beat)? = none,  // what the screen says now, and when it was told
+  pub readonly bulletin: Bulletin? = none,
 }
   // The clock stays within the ceremony, which never changes.
   claim @now < @ceremony.total_beats()
@@ -116,8 +104,8 @@ pub type Game {
 
   // News stays until it's 2.5 seconds old or untrue, unless something is told in its place.
   claim every pub method {
-    if old @news is some((news, told)) and is_current(self, news, told) {
-      @news == old @news or @news?.1 == @now
+    if old @bulletin is some(before) and is_current(self, before) {
+      @bulletin == old @bulletin or @bulletin?.told == @now
     }
   }
 
@@ -125,7 +113,9 @@ pub type Game {
   claim every pub method {
     if has_no_stale_news(old self) { has_no_stale_news(self) }
   }
-  claim every pub method { @news is none or @news == old @news or @news?.1 == @now }
+  claim every pub method {
+    @bulletin is none or @bulletin == old @bulletin or @bulletin?.told == @now
+  }
 
   // Once the game is over, nothing changes its outcome, its score or its record.
   claim every pub method {
@@ -136,14 +126,6 @@ spec fn nobody_giggles(audience: Hall) -> Bool {
   every seat in 0..seat_count { audience.moods[seat] is not :giggling(_) }
 }
 
-spec fn is_current(game: Game, news: News, told: Beat) -> Bool {
-  game.now - told < 25 and game.is_still_true(news)
-}
-
-spec fn has_no_stale_news(game: Game) -> Bool {
-  if game.news is some((news, told)) { is_current(game, news, told) } else { true }
-}
-
 // No guest in this mood can be calm in fewer beats.
 spec fn soonest_calm(feeling: Mood) -> Int {
   match feeling {
@@ -151,6 +133,14 @@ spec fn soonest_calm(feeling: Mood) -> Int {
     :stony(left) => left
     :giggling(_) => 1 + recovery_time
   }
+}
+
+spec fn is_current(game: Game, bulletin: Bulletin) -> Bool {
+  game.now - bulletin.told < 25 and game.is_still_true(bulletin.news)
+}
+
+spec fn has_no_stale_news(game: Game) -> Bool {
+  if game.bulletin is some(bulletin) { is_current(game, bulletin) } else { true }
 }
 
 // Nothing has happened yet, except that the guest in `first` has begun to quiver.
@@ -164,7 +154,7 @@ pub spec fn opens_in(game: Game, first: Int) -> Bool {
     and game.usher == :listening(0)
     and game.visits == 0
     and not game.has_used_gaffe
-    and game.news is none
+    and game.bulletin is none
     and every seat in 0..seat_count {
       game.hall.moods[seat] == (if seat == first { Mood.giggling(Giggle.new(0)) } else { :calm })
         and if game.hall.seating.guests[seat].role is :dignitary {
@@ -212,6 +202,21 @@ pub fn Game.is_won(self) -> Bool {
   @outcome() == :survived and @hall.straight_faces().is_empty()
 }
 
+type Event = hop(Direction) | trick(Trick) | beat
+
+// Every change to a game comes through here. An event's handler only returns its news, if it has
+// any.
+fn Game.handle(edit self, event: Event) {
+  if @outcome() is not none { return }
+  news = match event {
+    :hop(direction) => @handle_hop(direction)
+    :trick(trick) => @handle_trick(trick)
+    :beat => @handle_beat()
+  }
+
+  @update_bulletin(news)
+}
+
 spec fn can_hop(audience: Hall, from: Seat, to: Seat) -> Bool {
   if audience.has_straight_face(to) { return false }
   match audience.moods[to] {
@@ -224,7 +229,7 @@ spec fn can_hop(audience: Hall, from: Seat, to: Seat) -> Bool {
 // Moves the player to a neighbor who is already giggling, or who catches it now.
 pub fn Game.hop(edit self, direction: Direction) {
   // A hop takes no time and no breath, earns nothing and doesn't move the usher.
-  claim identical(self, Game { ..old self, hall: @hall, host: @host, news: @news })
+  claim identical(self, Game { ..old self, hall: @hall, host: @host, bulletin: @bulletin })
   claim @hall.composures == (old @hall).composures
 
   // It reaches the neighbor whenever the rules allow, and changes nobody else.
@@ -242,20 +247,23 @@ pub fn Game.hop(edit self, direction: Direction) {
       or (seat == @host and (old @hall).moods[seat] is :calm)
   }
 
-  if @outcome() is not none { return }
-  target = neighbor(@host, direction) else return
-  if @hall.has_straight_face(target) { return @tell(:too_dignified(target)) }
+  @handle(:hop(direction))
+}
+
+fn Game.handle_hop(edit self, direction: Direction) -> News? {
+  target = try neighbor(@host, direction)
+  if @hall.has_straight_face(target) { return :too_dignified(target) }
   match @hall.moods[target] {
     :giggling(_) => {
       @host = target
-      @forget_stale_news()
+      none
     }
-    :stony(_) => @tell(:bounced_off(target))
+    :stony(_) => :bounced_off(target)
     :calm => if @hall.pass(@host, target, @now) {
       @host = target
-      @tell(:caught(target))
+      :caught(target)
     } else {
-      @tell(:too_faint(@host))
+      :too_faint(@host)
     }
   }
 }
@@ -281,7 +289,7 @@ pub fn Game.play_trick(edit self, trick: Trick) {
           and @has_used_gaffe == old @has_used_gaffe
       }
   } else {
-    identical(self, Game { ..old self, news: @news })
+    identical(self, Game { ..old self, bulletin: @bulletin })
   }
 
   // The claim above shares `is_gaffe_open` with the code, so this one does without it.
@@ -289,19 +297,22 @@ pub fn Game.play_trick(edit self, trick: Trick) {
     @ceremony.is_funny(@now) and not old @has_used_gaffe and @has_used_gaffe
   }
 
-  if @outcome() is not none { return }
-  if @breath < breath_per_trick { return @tell(:out_of_breath) }
-  if not @hall.play_trick(@host, trick) { return @tell(:no_effect(trick, @host)) }
-  @breath -= breath_per_trick
-  if trick is :nudge and @is_gaffe_open() {
-    bonus = points_per_gaffe * @part().kind.daring
-    @score += bonus
-    @breath = full_breath
-    @has_used_gaffe = true
-    @tell(:well_timed(bonus))
-  }
+  @handle(:trick(trick))
+}
 
-  @forget_stale_news()
+fn Game.handle_trick(edit self, trick: Trick) -> News? {
+  if @breath < breath_per_trick { return :out_of_breath }
+  if not @hall.play_trick(@host, trick) { return :no_effect(trick, @host) }
+  @breath -= breath_per_trick
+  if trick is :nudge and @is_gaffe_open() { @pay_for_gaffe() } else { none }
+}
+
+fn Game.pay_for_gaffe(edit self) -> News {
+  bonus = points_per_gaffe * @part().kind.daring
+  @score += bonus
+  @breath = full_breath
+  @has_used_gaffe = true
+  :well_timed(bonus)
 }
 
 pub fn Game.can_nudge(self) -> Bool {
@@ -392,56 +403,47 @@ pub fn Game.tick(edit self) {
     }
   }
 
-  if @outcome() is not none { return }
+  @handle(:beat)
+}
+
+fn Game.handle_beat(edit self) -> News? {
   @score += @points_for_this_beat()
+  hushed_row = @move_usher()
+  if @visits >= max_visits { return none }
 
-  row = @hall.noisiest_row()
-  has_arrived = @usher.listen(@hall.noise(), @part().cover, row)
-  if has_arrived { @visits += 1 }
-  if @visits >= max_visits { return }
-
-  @now += 1
+  straight_faces = @hall.straight_faces()
+  refuge = @advance(hushed_row)
   @breath = min(@breath + 1, full_breath)
   if not @ceremony.is_funny(@now) { @has_used_gaffe = false }
-  straight_faces = @hall.straight_faces()
-  @hall.tick(@now, hushed_row: if has_arrived { row } else { none })
-  if @hall.moods[@host] is not :giggling(_) and nearest_giggler(@hall, @host) is some(refuge) {
-    @host = refuge
-    @tell(:carried_on(refuge))
-  }
+  crack = @pay_for_cracks(straight_faces)
+  news_of_a_beat(crack, hushed_row, refuge)
+}
 
-  if has_arrived { @tell(:hushed(row)) }
+// Returns the row that he hushes, if he has just arrived.
+fn Game.move_usher(edit self) -> Int? {
+  row = @hall.noisiest_row()
+  if not @usher.listen(@hall.noise(), @part().cover, row) { return none }
+  @visits += 1
+  row
+}
 
+// Moves the clock and the hall on together. If that leaves the host stony, the player carries on in
+// the nearest giggler, whose seat is returned.
+fn Game.advance(edit self, hushed_row: Int?) -> Seat? {
+  @now += 1
+  @hall.tick(@now, hushed_row)
+  if @hall.moods[@host] is :giggling(_) { return none }
+  @host = try nearest_giggler(@hall, @host)
+  @host
+}
+
+// `straight_faces` are the dignitaries who hadn't cracked before this beat.
+fn Game.pay_for_cracks(edit self, straight_faces: [Seat]) -> News? {
   cracked = straight_faces.filter(seat => not @hall.has_straight_face(seat))
-  if not cracked.is_empty() {
-    bonus = points_per_crack * cracked.size * @part().kind.daring
-    @score += bonus
-    @tell(:cracked(cracked, bonus))
-  }
-
-  @forget_stale_news()
-}
-
-fn Game.tell(edit self, take news: News) { @news = (news, @now) }
-
-fn Game.forget_stale_news(edit self) {
-  if @news is some((news, told)) and (@now - told >= news_time or not @is_still_true(news)) {
-    @news = none
-  }
-}
-
-// Some news tells of an event, and stays true. The rest says how things stand, which can change.
-fn Game.is_still_true(self, news: News) -> Bool {
-  match news {
-    :caught(_) | :hushed(_) | :cracked(_, _) => true
-    :well_timed(_) => @breath == full_breath
-    :bounced_off(seat) => @hall.moods[seat] is :stony(_)
-    :too_dignified(seat) => @hall.has_straight_face(seat)
-    :too_faint(seat) => @hall.moods[seat] is :giggling(giggle) and not giggle.stage.is_catching
-    :carried_on(seat) => seat == @host
-    :out_of_breath => @breath < breath_per_trick
-    :no_effect(trick, seat) => @hall.moods[seat].giggle()?.after(trick) is none
-  }
+  if cracked.is_empty() { return none }
+  bonus = points_per_crack * cracked.size * @part().kind.daring
+  @score += bonus
+  :cracked(cracked, bonus)
 }
 
 fn nearest_giggler(audience: Hall, from: Seat) -> Seat? {

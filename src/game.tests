@@ -34,9 +34,9 @@ test "a game can open in any guest, who has the only laugh and is the source of 
 test "a hop has to wait for the titter" {
   var game = Game.new(seating_with())
   game.hop(:right)
-  expect game.host == 24 and game.news?.0 == :too_faint(24)
+  expect game.host == 24 and game.bulletin?.news == :too_faint(24)
   game.dash([:right])
-  expect game.host == 25 and game.news?.0 == :caught(25)
+  expect game.host == 25 and game.bulletin?.news == :caught(25)
 }
 
 test "hopping back to a giggler starts no new laugh" {
@@ -52,7 +52,7 @@ test "burning through a row leaves nowhere to return to" {
   expect game.host == 20
   game.wait(55)
   game.hop(:right)
-  expect game.host == 20 and game.news?.0 == :bounced_off(21)
+  expect game.host == 20 and game.bulletin?.news == :bounced_off(21)
 }
 
 test "holding a key against a stony guest changes nothing in the hall" {
@@ -61,7 +61,7 @@ test "holding a key against a stony guest changes nothing in the hall" {
   game.wait(62)
   before = game
   for _ in 0..300 { game.hop(:right) }
-  expect game == Game { ..before, news: (:bounced_off(24), 70) }
+  expect game == Game { ..before, bulletin: Bulletin { news: :bounced_off(24), told: 70 } }
 }
 
 test "each laugh is recorded at the beat when it began, whether from a hop or from a friend" {
@@ -75,7 +75,7 @@ test "when the host turns stony, the player carries on in the nearest giggler" {
   var game = Game.new(seating_with())
   game.dash([:left, :left, :right, :right])
   game.wait(70 - 32)
-  expect game.host == 23 and game.news?.0 == :carried_on(23)
+  expect game.host == 23 and game.bulletin?.news == :carried_on(23)
 }
 
 test "noise that the organ covers brings the usher during a silence" {
@@ -88,7 +88,7 @@ test "noise that the organ covers brings the usher during a silence" {
   exposed.dash([:left, :left, :down])
   exposed.wait(30)
   expect exposed.usher is :glaring(2, _) and exposed.visits == 1
-  expect exposed.news?.0 == :hushed(2) and exposed.hall.giggler_count() == 1
+  expect exposed.bulletin?.news == :hushed(2) and exposed.hall.giggler_count() == 1
 }
 
 test "a row that the usher hushes is stony for the full twenty seconds" {
@@ -96,6 +96,14 @@ test "a row that the usher hushes is stony for the full twenty seconds" {
   game.dash([:left, :left, :down])
   while game.visits == 0 and game.outcome() is none { game.tick() }
   expect game.hall.moods[each(20..30)] == :stony(200)
+}
+
+test "a glare is announced even on the beat when it drives the player out of their guest" {
+  var game = Game { ..Game.new(seating_with()), now: in_memoriam }
+  game.dash([:left, :left, :down])
+  game.hop(:up)
+  while game.visits == 0 and game.outcome() is none { game.tick() }
+  expect game.host == 32 and game.bulletin?.news == :hushed(2)
 }
 
 test "the usher's third visit is an uproar" {
@@ -134,13 +142,13 @@ test "a nudge makes a wheeze catching again" {
 test "a trick costs breath only if it works, and breath comes back" {
   var game = Game { ..Game.new(seating_with()), breath: 19 }
   game.play_trick(:stifle)
-  expect game.news?.0 == :out_of_breath and game.hall.noise() == 1
+  expect game.bulletin?.news == :out_of_breath and game.hall.noise() == 1
   game.wait(1)
   game.play_trick(:stifle)
   expect game.breath == 0 and game.hall.noise() == 0
   game.wait(20)
   game.play_trick(:stifle)
-  expect game.breath == 20 and game.news?.0 == :no_effect(:stifle, 24)
+  expect game.breath == 20 and game.bulletin?.news == :no_effect(:stifle, 24)
 }
 
 test "each giggler earns points at each beat, unless they're alone or overheard" {
@@ -226,7 +234,7 @@ test "on tour, dignitaries take their seats, and everyone else stays as they wer
 test "a hop to a dignitary is refused, and the reason holds until they crack" {
   var game = Game.new(seating_with(dignitaries: [25]))
   game.dash([:right])
-  expect game.host == 24 and game.news?.0 == :too_dignified(25)
+  expect game.host == 24 and game.bulletin?.news == :too_dignified(25)
   expect game.is_still_true(:too_dignified(25)) and not game.is_still_true(:too_dignified(23))
 }
 
@@ -248,7 +256,7 @@ test "a crack pays 500 times the part in which its laugh begins, whatever the no
   var game = about_to_crack(now)
   expect game.hall.noise() > game.part().cover
   game.tick()
-  expect game.score == points and game.news?.0 == :cracked([25], points)
+  expect game.score == points and game.bulletin?.news == :cracked([25], points)
 }
 
 test "a crack is announced even on the beat when the usher hushes another row" {
@@ -258,7 +266,7 @@ test "a crack is announced even on the beat when the usher hushes another row" {
   game.hop(:left)
   game.play_trick(:nudge)
   game.tick()
-  expect game.usher is :glaring(1, _) and game.news?.0 == :cracked([25], 500)
+  expect game.usher is :glaring(1, _) and game.bulletin?.news == :cracked([25], 500)
 }
 
 test "two who crack on one beat both pay, and are both announced" {
@@ -269,5 +277,5 @@ test "two who crack on one beat both pay, and are both announced" {
   }
 
   game.tick()
-  expect game.score == 1000 and game.news?.0 == :cracked([25, 27], 1000)
+  expect game.score == 1000 and game.bulletin?.news == :cracked([25, 27], 1000)
 }

@@ -45,7 +45,7 @@ pub fn draw(edit frame: Frame, game: Game) {
   if cracks(game) is some(count) { put_right(edit frame, 20, count, palette.merry) }
   draw_host(edit frame, 21, game)
   draw_breath(edit frame, 21, game.breath)
-  if game.news is some((news, _)) { frame.put(1, 22, report(game, news), palette.strong) }
+  if game.bulletin is some(shown) { frame.put(1, 22, report(game, shown.news), palette.strong) }
   if game.outcome() is some(outcome) { draw_banner(edit frame, headline(outcome)) }
 }
 

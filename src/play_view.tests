@@ -188,8 +188,8 @@ test "whenever a key is pressed, its news appears at once, and is true for as lo
   each(Sample.single(bot, seed), Sample.won(ceremony, pace: 10)).watch(game => {
     var later = copy game
     if move is some(key) { bots.make_move(edit later, key) }
-    if later.news is some((news, _)) and later.news != game.news {
-      expect news_line(later) == report(later, news)
+    if later.bulletin is some(fresh) and fresh != game.bulletin {
+      expect news_line(later) == report(later, fresh.news)
     }
 
     for _ in 0..delay { later.tick() }
@@ -213,7 +213,7 @@ fn is_newsworthy(step: Step, was: Game, now: Game) -> Bool {
 
 // Takes each step, and then waits, reading the news after every key and beat.
 fn follow_the_news(take game: Game, steps: [(Step, Delay)]) {
-  var line = news_line(game), told = game.news?.1 else 0
+  var line = news_line(game), told = game.bulletin?.told else 0
   for step in steps.flat_map(((first, delay)) => [first] + List.filled(delay, Step.beat)) {
     was = game
     if step is :key(move) { bots.make_move(edit game, move) } else { game.tick() }
@@ -239,7 +239,7 @@ test "whatever the keys, news stays until it's old, replaced or untrue, and then
 
   // The steps begin wherever a winning game has fresh news, which is of most kinds.
   _ = winners.watch(ceremony, winners.script(ceremony), game => {
-    if game.outcome() is none and game.news?.1 == game.now { follow_the_news(game, steps) }
+    if game.outcome() is none and game.bulletin?.told == game.now { follow_the_news(game, steps) }
   })
 }
 
