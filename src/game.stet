@@ -1,5 +1,5 @@
 // One ceremony, from the first quiver to its outcome. This module knows nothing about the screen.
-part game_news
+part game_beat, game_news, game_specs
 
 import ./ceremony { Beat, Ceremony, Part, beats_per_second }
 import ./hall {
@@ -122,47 +122,6 @@ pub type Game {
     if (old self).outcome() is not none { identical(self, old self) }
   }
 
-spec fn nobody_giggles(audience: Hall) -> Bool {
-  every seat in 0..seat_count { audience.moods[seat] is not :giggling(_) }
-}
-
-// No guest in this mood can be calm in fewer beats.
-spec fn soonest_calm(feeling: Mood) -> Int {
-  match feeling {
-    :calm => 0
-    :stony(left) => left
-    :giggling(_) => 1 + recovery_time
-  }
-}
-
-spec fn is_current(game: Game, bulletin: Bulletin) -> Bool {
-  game.now - bulletin.told < 25 and game.is_still_true(bulletin.news)
-}
-
-spec fn has_no_stale_news(game: Game) -> Bool {
-  if game.bulletin is some(bulletin) { is_current(game, bulletin) } else { true }
-}
-
-// Nothing has happened yet, except that the guest in `first` has begun to quiver.
-pub spec fn opens_in(game: Game, first: Int) -> Bool {
-  game.host == first
-    and game.hall.laughs.size == 1
-    and game.hall.laughs[0].seat == first
-    and game.now == 0
-    and game.score == 0
-    and game.breath == full_breath
-    and game.usher == :listening(0)
-    and game.visits == 0
-    and not game.has_used_gaffe
-    and game.bulletin is none
-    and every seat in 0..seat_count {
-      game.hall.moods[seat] == (if seat == first { Mood.giggling(Giggle.new(0)) } else { :calm })
-        and if game.hall.seating.guests[seat].role is :dignitary {
-          game.hall.composures[seat]?.left == 3
-        }
-    }
-}
-
 pub fn Game.new(
   take plan: Seating,
   ceremony: Ceremony = :awards,
@@ -215,15 +174,6 @@ fn Game.handle(edit self, event: Event) {
   }
 
   @update_bulletin(news)
-}
-
-spec fn can_hop(audience: Hall, from: Seat, to: Seat) -> Bool {
-  if audience.has_straight_face(to) { return false }
-  match audience.moods[to] {
-    :giggling(_) => true
-    :stony(_) => false
-    :calm => audience.moods[from] is :giggling(giggle) and giggle.stage is :titter | :burst | :snort
-  }
 }
 
 // Moves the player to a neighbor who is already giggling, or who catches it now.
@@ -323,148 +273,3 @@ pub fn Game.can_nudge(self) -> Bool {
 
 // True while a nudge that works would be rewarded, which it is once for each gaffe.
 pub fn Game.is_gaffe_open(self) -> Bool { @ceremony.is_funny(@now) and not @has_used_gaffe }
-
-// Giggling earns points only if it's shared, and only if it isn't overheard.
-fn Game.points_for_this_beat(self) -> Int {
-  claim result
-    == if @hall.giggler_count() < 2 or @hall.noise() > @part().cover {
-      0
-    } else {
-      @hall.moods.count(feeling => feeling is :giggling(_)) * @part().kind.daring
-    }
-
-  gigglers = @hall.giggler_count()
-  part = @part()
-  if gigglers >= 2 and @hall.noise() <= part.cover { gigglers * part.kind.daring } else { 0 }
-}
-
-// How many dignitaries have lost the last of their composure.
-spec fn crack_count(was: Hall, now: Hall) -> Int {
-  range_list(0, seat_count)
-    .count(seat => 0 <= seat < seat_count and has_just_cracked(was, now, seat))
-}
-
-// Lets one beat go by. The usher judges the noise that the player has just seen on the screen.
-pub fn Game.tick(edit self) {
-  claim @now == old @now + if (old self).outcome() is none and @visits < max_visits { 1 } else { 0 }
-
-  // A beat brings back one unit of breath. It pays only for giggling that's shared and unheard, and
-  // for each dignitary who cracks on it, by the part in which their laugh begins.
-  claim if @now > old @now { @breath == min(old @breath + 1, full_breath) }
-  claim if (old self).outcome() is none {
-    @score
-      == old @score
-        + (old self).points_for_this_beat()
-        + 500 * crack_count(old @hall, @hall) * @part().kind.daring
-  }
-
-  // A gaffe that has paid stays used until it's over.
-  claim if @now > old @now {
-    @has_used_gaffe == (old @has_used_gaffe and @ceremony.is_funny(@now))
-  }
-
-  // Time alone spreads the giggle just as the hall says, around any row that's hushed.
-  claim if @now > old @now {
-    hushed_row = if @visits > old @visits { some((old @hall).noisiest_row()) } else { none }
-    spreads_by_bursts(old @hall, @hall, hushed_row)
-      and wears_down_dignitaries(old @hall, @hall, hushed_row)
-  } else {
-    @hall.composures == (old @hall).composures
-  }
-
-  // The player ends up in the giggler who is nearest, which is their own guest while that one
-  // lasts.
-  claim every seat in 0..seat_count {
-    if @hall.moods[seat] is :giggling(_) { distance(old @host, @host) <= distance(old @host, seat) }
-  }
-
-  claim if @hall.moods[old @host] is :giggling(_) { @host == old @host }
-
-  // While he listens, too much noise always brings the usher, and otherwise he backs off.
-  claim if (old self).outcome() is none and old @usher is :listening(steps) {
-    if (old @hall).noise() > @ceremony.part_at(old @now).cover {
-      @usher is :glaring(_, _) or @usher.steps() > steps
-    } else {
-      @usher.steps() == max(steps - 1, 0)
-    }
-  }
-
-  // His glare runs out, and then he listens again.
-  claim if (old self).outcome() is none and old @usher is :glaring(_, before) {
-    if @usher is :glaring(_, left) { 1 <= left and left == before - 1 } else { before <= 1 }
-  }
-
-  // Each visit but the last turns the noisiest row to stone, apart from those who already are.
-  claim if old @visits < @visits < max_visits {
-    every seat in 0..seat_count {
-      if row_of(seat) == (old @hall).noisiest_row() and (old @hall).moods[seat] is not :stony(_) {
-        @hall.moods[seat] == :stony(recovery_time)
-      }
-    }
-  }
-
-  @handle(:beat)
-}
-
-fn Game.handle_beat(edit self) -> News? {
-  @score += @points_for_this_beat()
-  hushed_row = @move_usher()
-  if @visits >= max_visits { return none }
-
-  straight_faces = @hall.straight_faces()
-  refuge = @advance(hushed_row)
-  @breath = min(@breath + 1, full_breath)
-  if not @ceremony.is_funny(@now) { @has_used_gaffe = false }
-  crack = @pay_for_cracks(straight_faces)
-  news_of_a_beat(crack, hushed_row, refuge)
-}
-
-// Returns the row that he hushes, if he has just arrived.
-fn Game.move_usher(edit self) -> Int? {
-  row = @hall.noisiest_row()
-  if not @usher.listen(@hall.noise(), @part().cover, row) { return none }
-  @visits += 1
-  row
-}
-
-// Moves the clock and the hall on together. If that leaves the host stony, the player carries on in
-// the nearest giggler, whose seat is returned.
-fn Game.advance(edit self, hushed_row: Int?) -> Seat? {
-  @now += 1
-  @hall.tick(@now, hushed_row)
-  if @hall.moods[@host] is :giggling(_) { return none }
-  @host = try nearest_giggler(@hall, @host)
-  @host
-}
-
-// `straight_faces` are the dignitaries who hadn't cracked before this beat.
-fn Game.pay_for_cracks(edit self, straight_faces: [Seat]) -> News? {
-  cracked = straight_faces.filter(seat => not @hall.has_straight_face(seat))
-  if cracked.is_empty() { return none }
-  bonus = points_per_crack * cracked.size * @part().kind.daring
-  @score += bonus
-  :cracked(cracked, bonus)
-}
-
-fn nearest_giggler(audience: Hall, from: Seat) -> Seat? {
-  claim if result is some(seat) {
-    audience.moods[seat] is :giggling(_)
-  } else {
-    nobody_giggles(audience)
-  }
-
-  claim if result is some(chosen) {
-    every other in 0..seat_count {
-      if audience.moods[other] is :giggling(_) { distance(from, chosen) <= distance(from, other) }
-    }
-  }
-
-  var nearest: Seat? = none
-  for seat in 0..seat_count {
-    if audience.moods[seat] is not :giggling(_) { continue }
-    if nearest is some(best) and distance(from, best) <= distance(from, seat) { continue }
-    nearest = seat
-  }
-
-  nearest
-}
