@@ -1,7 +1,14 @@
 // The program of the awards, which is also the single game's.
 part of ceremony
 
-const awards_program: List<Part> = [
+const awards_program = Program(
+  title: "The 94th Awards for Excellence in Drainage",
+  occasion: "award ceremony",
+  dignitaries: [Dignitary { name: "Mayor", row: 1, place: 7 }],
+  parts: awards_parts,
+)
+
+const awards_parts: List<Part> = [
   Part {
     kind: :music,
     title: "The Procession",

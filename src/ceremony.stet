@@ -26,60 +26,53 @@ fn line(text: Str) -> Line { Line { text } }
 
 fn gaffe(text: Str) -> Line { Line { text, is_gaffe: true } }
 
-// These are in the order of the tour.
-pub table Ceremony | title: Str                                   | occasion: Str {
-  awards           | "The 94th Awards for Excellence in Drainage" | "award ceremony"
-  wedding          | "Gerald's Wedding"                           | "wedding"
-  funeral          | "The President's Funeral"                    | "funeral"
+// A line, and the position in the program of the part that it belongs to.
+data Cue { line: Line, part_index: Size }
+
+// Each ceremony has one, in a file of its own.
+pub type Program {
+  pub readonly title: Text,
+  pub readonly occasion: Text,                // as in "a very solemn wedding"
+  pub readonly dignitaries: List<Dignitary>,  // They attend only on tour.
+  parts: List<Part>,
+  cues: List<Cue>,  // every line of every part, so that a beat's can be found without a search
 }
 
-// They attend only on tour.
-pub fn Ceremony.dignitaries(self) -> List<Dignitary> {
-  match self {
-    :awards => [Dignitary { name: "Mayor", row: 1, place: 7 }]
-    :wedding => [
-      Dignitary { name: "Vicar", row: 1, place: 3 },
-      Dignitary { name: "Aunt", row: 5, place: 8 },
-    ]
-    :funeral => [
-      Dignitary { name: "Widow", row: 1, place: 5 },
-      Dignitary { name: "Judge", row: 3, place: 10 },
-      Dignitary { name: "Duke", row: 5, place: 2 },
-    ]
+fn Program.new(
+  title: Str,
+  occasion: Str,
+  take dignitaries: List<Dignitary>,
+  take parts: List<Part>,
+) -> Program {
+  var cues = List<Cue>()
+  for part_index, part in parts {
+    for spoken in part.lines { cues.push(Cue { line: spoken, part_index }) }
   }
+
+  Program { title, occasion, dignitaries, parts, cues }
 }
 
-// The programs are in the order of Ceremony's cases.
-const programs: List<List<Part>> = [awards_program, wedding_program, funeral_program]
-
-// Each line of each program, with the position of its part.
-const scripts: List<List<(Int, Line)>> = programs.map(parts => flatten(parts))
+// These are in the order of the tour.
+pub table Ceremony | program: Program {
+  awards           | awards_program
+  wedding          | wedding_program
+  funeral          | funeral_program
+}
 
 // A time since the start of a ceremony.
 pub type Beat = Size
 
-fn flatten(parts: [Part]) -> List<(Int, Line)> {
-  var lines = List<(Int, Line)>()
-  for index, part in parts {
-    for spoken in part.lines { lines.push((index, spoken)) }
-  }
+pub fn Ceremony.total_beats(self) -> Size { @program.cues.size * beats_per_line }
 
-  lines
-}
+fn Ceremony.cue_at(self, beat: Beat) -> read Cue { @program.cues[beat / beats_per_line] }
 
-pub fn Ceremony.total_beats(self) -> Size { scripts[Int(self)].size * beats_per_line }
+pub fn Ceremony.part_at(self, beat: Beat) -> read Part { @program.parts[@cue_at(beat).part_index] }
 
-pub fn Ceremony.part_at(self, beat: Beat) -> read Part {
-  programs[Int(self)][scripts[Int(self)][beat / beats_per_line].0]
-}
-
-fn Ceremony.line_at(self, beat: Beat) -> read Line { scripts[Int(self)][beat / beats_per_line].1 }
-
-// Walks through the program without the script's help, to see that `part_at` finds each beat's
+// Walks through the program without the cues' help, to see that `part_at` finds each beat's
 // part.
 fn Ceremony.finds_every_part(self) -> Bool {
   var beat = 0
-  for part in programs[Int(self)] {
+  for part in @program.parts {
     for _ in 0..part.lines.size * beats_per_line {
       if @part_at(beat) != part { return false }
       beat += 1
@@ -95,13 +88,13 @@ pub proof fn parts_follow_the_program() { claim is_every_part_found }
 
 // As much of the current line as has been spoken.
 pub fn Ceremony.words_at(self, beat: Beat) -> Text {
-  text = @line_at(beat).text
+  text = @cue_at(beat).line.text
   text.first_bytes(text.size * (beat % beats_per_line + 1) / beats_to_speak)
 }
 
 // True while a gaffe hangs in the air.
 pub fn Ceremony.is_funny(self, beat: Beat) -> Bool {
-  @line_at(beat).is_gaffe and beat % beats_per_line >= beats_to_speak
+  @cue_at(beat).line.is_gaffe and beat % beats_per_line >= beats_to_speak
 }
 
 // Minutes and seconds, such as 1:05.

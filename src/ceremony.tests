@@ -18,20 +18,20 @@ test "a gaffe is funny from when it has all been said until the next line" {
 }
 
 test "the more daring a part is, the less it covers" {
-  program = programs[Int(each(Ceremony.all))]
-  for a in program {
-    for b in program {
+  parts = each(Ceremony.all).program.parts
+  for a in parts {
+    for b in parts {
       if a.kind.daring > b.kind.daring { expect a.cover < b.cover }
     }
   }
 }
 
 test "every line fits on the screen" {
-  expect scripts[Int(each(Ceremony.all))].all(((_, spoken)) => spoken.text.size <= 76)
+  expect each(Ceremony.all).program.cues.all(cue => cue.line.text.size <= 76)
 }
 
 fn outline(ceremony: Ceremony) -> Text {
-  programs[Int(ceremony)].map(part => "{part.kind.name} {part.cover}×{part.lines.size}").join(", ")
+  ceremony.program.parts.map(part => "{part.kind.name} {part.cover}×{part.lines.size}").join(", ")
 }
 
 test "the wedding and the funeral have these parts, covers and numbers of lines" {
@@ -46,7 +46,7 @@ test "the wedding and the funeral have these parts, covers and numbers of lines"
 }
 
 test "their gaffes are the second line of each speech and silence" {
-  for part in programs[Int(each(Ceremony.wedding, Ceremony.funeral))] {
+  for part in each(Ceremony.wedding, Ceremony.funeral).program.parts {
     for index, spoken in part.lines {
       expect spoken.is_gaffe == (index == 1 and part.kind is :speech | :silence)
     }
@@ -54,12 +54,12 @@ test "their gaffes are the second line of each speech and silence" {
 }
 
 test "a gaffe leaves room on its line for the call to nudge" {
-  for (_, spoken) in scripts[Int(each(Ceremony.all))] {
-    if spoken.is_gaffe { expect "  {spoken.text}  ** Nudge now! **".size <= 80 }
+  for cue in each(Ceremony.all).program.cues {
+    if cue.line.is_gaffe { expect "  {cue.line.text}  ** Nudge now! **".size <= 80 }
   }
 }
 
 test "no two parts share a title, which is how the strip tells them apart" {
-  titles = programs.flat_map(parts => parts.map(part => part.title))
+  titles = Ceremony.all.flat_map(ceremony => ceremony.program.parts.map(part => part.title))
   expect Set.of(titles).size == titles.size
 }

@@ -1,7 +1,18 @@
 // The program of the tour's last ceremony.
 part of ceremony
 
-const funeral_program: List<Part> = [
+const funeral_program = Program(
+  title: "The President's Funeral",
+  occasion: "funeral",
+  dignitaries: [
+    Dignitary { name: "Widow", row: 1, place: 5 },
+    Dignitary { name: "Judge", row: 3, place: 10 },
+    Dignitary { name: "Duke", row: 5, place: 2 },
+  ],
+  parts: funeral_parts,
+)
+
+const funeral_parts: List<Part> = [
   Part {
     kind: :music,
     title: "The Dead March",

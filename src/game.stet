@@ -133,7 +133,7 @@ pub fn Game.new(
 }
 
 pub fn Game.on_tour(take plan: Seating, ceremony: Ceremony) -> Game {
-  for dignitary in ceremony.dignitaries() { plan.make_way_for(dignitary) }
+  for dignitary in ceremony.program.dignitaries { plan.make_way_for(dignitary) }
   Game.new(plan, ceremony)
 }
 

@@ -40,7 +40,7 @@ pub fn draw(edit frame: Frame, ceremony: Ceremony, is_on_tour: Bool) {
   put_centered(
     edit frame,
     premise,
-    "You are a giggle at a very solemn {ceremony.occasion}. Last until it's over.",
+    "You are a giggle at a very solemn {ceremony.program.occasion}. Last until it's over.",
     palette.plain,
   )
 

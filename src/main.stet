@@ -9,7 +9,7 @@ import ./ceremony { Ceremony }
 import ./metronome { Metronome }
 import ./view
 
-type CeremonyNumber = Int where 1 <= it <= 3
+type CeremonyNumber = Int where 1 <= it <= Ceremony.all.size
 
 // Nurse a giggle through a solemn ceremony.
 data Options {

@@ -13,9 +13,9 @@ pub fn draw_card(edit frame: Frame, ceremony: Ceremony, seed: u32) {
     "Ceremony {number} of {Ceremony.all.size}, in hall {seed}",
     palette.faint,
   )
-  put_centered(edit frame, 5, ceremony.title, palette.merry)
+  put_centered(edit frame, 5, ceremony.program.title, palette.merry)
   put_centered(edit frame, 8, "In the presence of", palette.plain)
-  for index, dignitary in ceremony.dignitaries() {
+  for index, dignitary in ceremony.program.dignitaries {
     billing = "the {dignitary.name} (row {dignitary.row}, seat {dignitary.place})"
     put_centered(edit frame, 9 + index, billing, palette.strong)
   }
@@ -27,7 +27,7 @@ pub fn draw_total(edit frame: Frame, tour: Tour) {
   put_centered(edit frame, 5, "THE TOUR IS OVER", palette.merry)
   put_centered(edit frame, 7, "You will not be invited back.", palette.plain)
   for index, win in tour.banked {
-    draw_score(edit frame, 10 + index, win.ceremony.title, win.score, palette.plain)
+    draw_score(edit frame, 10 + index, win.ceremony.program.title, win.score, palette.plain)
   }
 
   draw_score(edit frame, 11 + tour.banked.size, "Total", tour.total(), palette.strong)

@@ -1,7 +1,17 @@
 // The program of the tour's second ceremony.
 part of ceremony
 
-const wedding_program: List<Part> = [
+const wedding_program = Program(
+  title: "Gerald's Wedding",
+  occasion: "wedding",
+  dignitaries: [
+    Dignitary { name: "Vicar", row: 1, place: 3 },
+    Dignitary { name: "Aunt", row: 5, place: 8 },
+  ],
+  parts: wedding_parts,
+)
+
+const wedding_parts: List<Part> = [
   Part {
     kind: :music,
     title: "The Bridal March",
