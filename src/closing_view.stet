@@ -3,23 +3,14 @@ import extra/tui { Frame, Style }
 import ./ceremony { Ceremony, Kind, clock }
 import ./family { Family }
 import ./game { Game, Outcome }
-import ./palette { put_centered, put_right }
+import ./layout { put_centered, put_right }
+import ./palette
 import ./seating { Direction }
 import ./tree_view
+import ./wording { cracks, headline }
 
 // The map and the close-up each have this many lines in the smallest window.
 const min_tree_rows = 7
-
-pub table headline(outcome: Outcome) -> Str {
-  :survived => "THE GIGGLE LIVES!"
-  :died_out => "THE GIGGLE HAS DIED OUT"
-  :uproar   => "UPROAR!"
-}
-
-// The player is told that the giggle died out only when it did.
-claim every outcome: Outcome {
-  (headline(outcome) == "THE GIGGLE HAS DIED OUT") == (outcome is :died_out)
-}
 
 // For scale, the careful player in bots.tests wins with about 14,000.
 table rank(score: Size) -> Str {
@@ -68,7 +59,7 @@ pub fn draw(edit frame: Frame, game: Game, family: Family, selected: Size) {
 
 // The heights of the map and the close-up, for a tree that's `lanes` tall.
 fn share_rows(window_rows: Size, lanes: Size) -> (Size, Size) {
-  require window_rows >= palette.rows
+  require window_rows >= layout.rows
 
   // Each keeps seven lines, and together they fill all but the ten that have text or a gap.
   claim result.0 >= 7 and result.1 >= 7 and result.0 + result.1 == window_rows - 10
@@ -77,7 +68,7 @@ fn share_rows(window_rows: Size, lanes: Size) -> (Size, Size) {
   claim if result.1 > 7 { result.0 >= lanes }
   claim if result.0 > 7 { result.0 <= lanes }
 
-  extra = window_rows - palette.rows
+  extra = window_rows - layout.rows
   for_map = (lanes - min_tree_rows).clamp(0, extra)
   (min_tree_rows + for_map, min_tree_rows + extra - for_map)
 }
@@ -140,13 +131,6 @@ fn missed(game: Game) -> Text? {
 
   if game.outcome() != :survived or game.is_won() { return none }
   "But {game.hall.seating.mention_all(game.hall.straight_faces())} kept a straight face."
-}
-
-// Returns none in a single game, which has nobody to crack.
-pub fn cracks(game: Game) -> Text? {
-  total = game.hall.dignitary_count()
-  if total == 0 { return none }
-  "Cracked {total - game.hall.straight_faces().size}/{total}"
 }
 
 fn totals(game: Game, family: Family) -> Text {

@@ -1,6 +1,7 @@
 // Draws the audience, and the usher in the aisle beside it.
 import extra/tui { Frame, Style }
 import ./game { Game }
+import ./layout
 import ./mood { Mood, Stage }
 import ./palette
 import ./seating { Seat, column_of, neighbor, row_count, row_of, row_size, seat_count }
@@ -28,7 +29,7 @@ table look(stage: Stage) -> (Str, Str, Str, Style) {
 }
 
 pub fn draw(game: Game) -> Frame {
-  var frame = Frame.new((palette.columns, door + 1))
+  var frame = Frame.new((layout.columns, door + 1))
   for seat in 0..seat_count {
     draw_friendships(edit frame, game, seat)
     draw_guest(edit frame, game, seat)

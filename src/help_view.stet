@@ -1,7 +1,8 @@
 // Draws the instructions, which are also the title screen and the pause screen.
 import extra/tui { Frame, Style }
 import ./ceremony { Ceremony }
-import ./palette { put_centered }
+import ./layout { put_centered }
+import ./palette
 
 const life_cycle: List<(Text, Text, Style)> = [
   ("(o_o)", "calm", palette.plain),

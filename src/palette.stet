@@ -1,9 +1,6 @@
-// The size and the styles that all of the screens share.
-import extra/tui { Color, Frame, Style }
+// The styles that all of the screens share.
+import extra/tui { Color, Style }
 import ./ceremony { Kind }
-
-pub const columns = 80
-pub const rows = 24
 
 pub const plain = Style {}
 pub const strong = Style { bold: true }
@@ -19,12 +16,4 @@ pub table color_of(kind: Kind) -> Color {
   :music    => :cyan
   :speech   => :yellow
   :silence  => :red
-}
-
-pub fn put_centered(edit frame: Frame, row: Int, text: Str, style: Style) {
-  frame.put((frame.columns - text.char_count()) / 2, row, text, style)
-}
-
-pub fn put_right(edit frame: Frame, row: Int, text: Str, style: Style) {
-  frame.put(frame.columns - 1 - text.char_count(), row, text, style)
 }

@@ -1,11 +1,12 @@
 // Draws a ceremony in progress: the stage, what's ahead, the noise, the hall and the player.
 import extra/tui { Frame, Style }
 import ./ceremony { Beat, Ceremony, Kind, Part, clock }
-import ./closing_view { cracks, headline }
 import ./game { Game, News, breath_per_trick, full_breath, max_visits }
 import ./hall_view
+import ./layout { put_centered, put_right }
 import ./mood { Stage }
-import ./palette { put_right }
+import ./palette
+import ./wording { cracks, headline }
 
 // The strip of what's ahead and the noise meter both start at this column.
 const gauge_column = 7
@@ -53,7 +54,7 @@ pub fn draw(edit frame: Frame, game: Game) {
 fn draw_banner(edit frame: Frame, text: Str) {
   style = Style { ..palette.merry, reverse: true }
   frame.put(1, 22, " ".repeat(frame.columns - 2), style)
-  palette.put_centered(edit frame, 22, text, style)
+  put_centered(edit frame, 22, text, style)
 }
 
 // A strip that scrolls to the left, on which each part is labeled with its kind and its cover.
@@ -61,7 +62,7 @@ fn draw_banner(edit frame: Frame, text: Str) {
 fn draw_what_is_ahead(edit frame: Frame, row: Int, ceremony: Ceremony, now: Beat) {
   frame.put(1, row, "Ahead", palette.faint)
   beats = List
-    .filled_by(palette.columns - gauge_column - 1, column => now + column * beats_per_column)
+    .filled_by(layout.columns - gauge_column - 1, column => now + column * beats_per_column)
     .filter(beat => beat < ceremony.total_beats())
   var x = gauge_column
   for stretch in beats.chunks_by(beat => ceremony.part_at(beat).title) {

@@ -2,7 +2,8 @@
 import extra/tui { Frame, Style }
 import ./ceremony { Ceremony }
 import ./help_view
-import ./palette { put_centered }
+import ./layout { put_centered }
+import ./palette
 import ./tour { Tour }
 
 pub fn draw_card(edit frame: Frame, ceremony: Ceremony, seed: u32) {

@@ -4,6 +4,7 @@ import extra/tui { Frame, Key }
 import ./app { App }
 import ./closing_view
 import ./help_view
+import ./layout { put_centered }
 import ./metronome { Metronome }
 import ./palette
 import ./play_view
@@ -23,11 +24,11 @@ table keys_for(direction: Direction) -> (Key, Char) {
 // This runs again after every key or timer, so it changes the app only inside a handler.
 pub fn show(edit app: App, edit metronome: Metronome) {
   ui.with_size((columns, rows) => {
-    is_too_small = columns < palette.columns or rows < palette.rows
+    is_too_small = columns < layout.columns or rows < layout.rows
     keep_time(edit app, edit metronome, is_too_small)
     if is_too_small {
       ui.text(
-        "Please make the window at least {palette.columns} by {palette.rows}, or press q to quit."
+        "Please make the window at least {layout.columns} by {layout.rows}, or press q to quit."
       )
     } else {
       match app.screen {
@@ -162,7 +163,7 @@ fn pressed_direction() -> Direction? {
 // Draws a screen of the standard size in the middle of the window, with its keys on the last line.
 fn page(keys: Str, draw: fn(edit Frame)) {
   ui.canvas((edit window) => {
-    var frame = Frame.new((palette.columns, palette.rows))
+    var frame = Frame.new((layout.columns, layout.rows))
     draw(edit frame)
     draw_keys(edit frame, keys)
     window.put_frame(
@@ -174,5 +175,5 @@ fn page(keys: Str, draw: fn(edit Frame)) {
 }
 
 fn draw_keys(edit frame: Frame, keys: Str) {
-  palette.put_centered(edit frame, frame.rows - 1, keys, palette.faint)
+  put_centered(edit frame, frame.rows - 1, keys, palette.faint)
 }
