@@ -3,11 +3,19 @@ import extra/tui { Frame, Style }
 import ./ceremony { Ceremony, Kind, clock }
 import ./family { Family }
 import ./game { Game, Outcome }
-import ./layout { put_centered, put_right }
+import ./layout { inner_width, margin, put_centered, put_right }
 import ./palette
 import ./seating { Direction }
 import ./tree_view
 import ./wording { cracks, headline }
+
+// From the top, the screen has the summary, the map, the close-up, the caption and a line for the
+// keys. The window and the tree decide where the close-up and the caption begin.
+const headline_row = 0
+const epitaph_row = headline_row + 1
+const totals_row = epitaph_row + 1
+const missed_row = totals_row + 1
+const map_heading_row = missed_row + 1
 
 // The map and the close-up each have this many lines in the smallest window.
 const min_tree_rows = 7
@@ -21,39 +29,50 @@ table rank(score: Size) -> Str {
 }
 
 pub fn draw(edit frame: Frame, game: Game, family: Family, selected: Size) {
-  outcome = game.outcome() else panic("the closing screen follows the end of the game")
-  put_centered(
-    edit frame,
-    0,
-    headline(outcome),
-    if outcome is :survived { palette.merry } else { palette.danger },
-  )
-  put_centered(edit frame, 1, epitaph(game, outcome), palette.plain)
-  put_centered(edit frame, 2, totals(game, family), palette.strong)
-  if missed(game) is some(verdict) { put_centered(edit frame, 3, verdict, palette.danger) }
+  draw_summary(edit frame, game, family)
 
-  width = frame.columns - 2
+  width = inner_width(frame)
   (map_rows, close_up_rows) = share_rows(frame.rows, family.lane_count())
   map = tree_view.draw(game.ceremony, game.hall, family, selected, :map, (width, map_rows))
-  draw_heading(edit frame, 4, map_heading(map.out_of_view))
-  frame.put_frame(1, 5, map.frame)
-
   close_up =
     tree_view.draw(game.ceremony, game.hall, family, selected, :names, (width, close_up_rows))
-  draw_heading(edit frame, 5 + map_rows, close_up_heading(close_up.sides_with_more))
-  frame.put_frame(1, 6 + map_rows, close_up.frame)
+  below_map = draw_pane(edit frame, map_heading_row, map_heading(map.out_of_view), map.frame)
+  below_close_up =
+    draw_pane(edit frame, below_map, close_up_heading(close_up.sides_with_more), close_up.frame)
+  draw_caption(edit frame, below_close_up, game, family, selected)
+}
 
+fn draw_summary(edit frame: Frame, game: Game, family: Family) {
+  outcome = game.outcome() else panic("the closing screen follows the end of the game")
+  style = if outcome is :survived { palette.merry } else { palette.danger }
+  put_centered(edit frame, headline_row, headline(outcome), style)
+  put_centered(edit frame, epitaph_row, epitaph(game, outcome), palette.plain)
+  put_centered(edit frame, totals_row, totals(game, family), palette.strong)
+  if missed(game) is some(verdict) {
+    put_centered(edit frame, missed_row, verdict, palette.danger)
+  }
+}
+
+// Draws a picture under its heading, and returns the row below it.
+fn draw_pane(edit frame: Frame, top: Size, heading: Str, picture: Frame) -> Size {
+  draw_heading(edit frame, top, heading)
+  frame.put_frame(margin, top + 1, picture)
+  top + 1 + picture.rows
+}
+
+// Three lines: the selected laugh's heading, its origin and the key to the colors.
+fn draw_caption(edit frame: Frame, top: Int, game: Game, family: Family, selected: Size) {
   member = family.members[selected]
   descendants = member.descendants.with_noun("descendant", "descendants")
-  draw_heading(edit frame, frame.rows - 4, "Generation {member.generation + 1}, with {descendants}")
+  draw_heading(edit frame, top, "Generation {member.generation + 1}, with {descendants}")
   offer = match game.hall.starting_seat(selected) {
     some(seat) => " w start from {game.hall.seating.guests[seat].name}"
     none => " A dignitary can't start it"
   }
 
-  put_right(edit frame, frame.rows - 4, offer, palette.plain)
-  frame.put(1, frame.rows - 3, origin(game, selected), palette.plain)
-  draw_color_key(edit frame, frame.rows - 2)
+  put_right(edit frame, top, offer, palette.plain)
+  frame.put(margin, top + 1, origin(game, selected), palette.plain)
+  draw_color_key(edit frame, top + 2)
   if game.hall.dignitary_count() > 0 { frame.append("  ★ = cracked", palette.plain) }
 }
 
@@ -95,12 +114,12 @@ fn close_up_heading(sides_with_more: Set<Direction>) -> Text {
 }
 
 fn draw_heading(edit frame: Frame, row: Int, title: Str) {
-  frame.put(1, row, "┄".repeat(frame.columns - 2), palette.faint)
-  frame.put(1, row, "{title} ", palette.strong)
+  frame.put(margin, row, "┄".repeat(inner_width(frame)), palette.faint)
+  frame.put(margin, row, "{title} ", palette.strong)
 }
 
 fn draw_color_key(edit frame: Frame, row: Int) {
-  frame.put(1, row, "Colors show when a laugh began:", palette.faint)
+  frame.put(margin, row, "Colors show when a laugh began:", palette.faint)
   for kind in Kind.all {
     frame.append("  ", palette.plain)
     frame.append(kind.name, Style { color: palette.color_of(kind) })

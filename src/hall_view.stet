@@ -11,9 +11,14 @@ import ./usher { aisle_length }
 const seat_width = 7
 const seat_height = 3
 const face_width = 5
-const margin = 2
-const aisle = margin + row_size * seat_width
+const sound_offset = 3  // This leaves room for the line to a friend in front.
+const first_seat_column = 2
+const aisle = first_seat_column + row_size * seat_width
+const usher_column = aisle + 1
 const door = row_count * seat_height
+
+// The last line has only the name of the usher.
+pub const height = door + 1
 
 // A stony guest opens one eye for this many beats before they're calm.
 const thaw_time = 40
@@ -29,7 +34,7 @@ table look(stage: Stage) -> (Str, Str, Str, Style) {
 }
 
 pub fn draw(game: Game) -> Frame {
-  var frame = Frame.new((layout.columns, door + 1))
+  var frame = Frame.new((layout.columns, height))
   for seat in 0..seat_count {
     draw_friendships(edit frame, game, seat)
     draw_guest(edit frame, game, seat)
@@ -40,7 +45,7 @@ pub fn draw(game: Game) -> Frame {
 }
 
 fn corner_of(seat: Seat) -> (Int, Int) {
-  (margin + column_of(seat) * seat_width, row_of(seat) * seat_height)
+  (first_seat_column + column_of(seat) * seat_width, row_of(seat) * seat_height)
 }
 
 fn draw_friendships(edit frame: Frame, game: Game, seat: Seat) {
@@ -78,7 +83,7 @@ fn draw_guest(edit frame: Frame, game: Game, seat: Seat) {
   (features, sound, style) = expression(feeling)
   is_honking =
     guest.role is :honker(_) and feeling is :giggling(giggle) and giggle.stage.is_catching
-  frame.put(x + 3, y, if is_honking { "HONK" } else { sound }, style)
+  frame.put(x + sound_offset, y, if is_honking { "HONK" } else { sound }, style)
   if game.hall.composures[seat] is some(composure) {
     frame.put(x + 1, y, "♦".repeat(composure.left), palette.merry)
   }
@@ -115,14 +120,19 @@ fn usher_face(game: Game) -> (Str, Style) {
 }
 
 fn draw_usher(edit frame: Frame, game: Game) {
-  for y in 0..door { frame.put(aisle + 3, y, "┊", palette.faint) }
-  frame.put(aisle + 1, door, "usher", palette.faint)
+  for y in 0..door {
+    frame.put(usher_column + face_width / 2, y, "┊", palette.faint)
+  }
+
+  frame.put(usher_column, door, "usher", palette.faint)
   (face, style) = usher_face(game)
   match game.usher {
-    :listening(steps) => frame.put(aisle + 1, door - 1 - steps * door / aisle_length, face, style)
+    :listening(steps) =>
+      frame.put(usher_column, door - 1 - steps * door / aisle_length, face, style)
     :glaring(row, _) => {
-      frame.put(aisle + 1, row * seat_height, "SHHH!", style)
-      frame.put(aisle - 1, row * seat_height + 1, "<<{face}", style)
+      stare = "<<"
+      frame.put(usher_column, row * seat_height, "SHHH!", style)
+      frame.put(usher_column - stare.size, row * seat_height + 1, "{stare}{face}", style)
     }
   }
 }

@@ -34,32 +34,39 @@ const cracking_rules: List<(Text, Text)> = [
   ("", "a glare. They're three times as loud. To win, crack all and survive."),
 ]
 
+// The row at which each part of the instructions begins.
+data Rows { heading: Int, premise: Int, life_cycle: Int, rules: Int, scoring: Int = 21 }
+
+// On tour the lines close up, to make room for the rules of cracking.
+const single_game_rows = Rows { heading: 1, premise: 3, life_cycle: 5, rules: 9 }
+const tour_rows = Rows { heading: 0, premise: 1, life_cycle: 3, rules: 6 }
+
+const first_face_column = 7
+const face_spacing = 12
+const arrow_offset = 4  // An arrow is this far to the left of the face that it points to.
+const sign_column = 2
+const rule_column = 11
+
 pub fn draw(edit frame: Frame, ceremony: Ceremony, is_on_tour: Bool) {
-  // On tour the lines close up, to make room for the rules of cracking.
-  (heading, premise, faces, first_rule) = if is_on_tour { (0, 1, 3, 6) } else { (1, 3, 5, 9) }
-  put_centered(edit frame, heading, "K E E P   T H E   G I G G L E   A L I V E", palette.merry)
-  put_centered(
-    edit frame,
-    premise,
-    "You are a giggle at a very solemn {ceremony.program.occasion}. Last until it's over.",
-    palette.plain,
-  )
+  rows = if is_on_tour { tour_rows } else { single_game_rows }
+  put_centered(edit frame, rows.heading, "K E E P   T H E   G I G G L E   A L I V E", palette.merry)
+  premise = "You are a giggle at a very solemn {ceremony.program.occasion}. Last until it's over."
+  put_centered(edit frame, rows.premise, premise, palette.plain)
+  draw_life_cycle(edit frame, rows.life_cycle)
+  draw_rules(edit frame, rows.rules, rules)
+  if is_on_tour { draw_cracking_rules(edit frame, rows.rules + rules.size) }
+  scoring = "Keep two or more going to score. Silences pay best."
+  put_centered(edit frame, rows.scoring, scoring, palette.strong)
+}
 
+// The faces, with their names below them.
+fn draw_life_cycle(edit frame: Frame, top: Int) {
   for index, (face, name, style) in life_cycle {
-    x = 7 + index * 12
-    if index > 0 { frame.put(x - 4, faces, "→", palette.faint) }
-    frame.put(x, faces, face, style)
-    frame.put(x, faces + 1, name, style)
+    x = first_face_column + index * face_spacing
+    if index > 0 { frame.put(x - arrow_offset, top, "→", palette.faint) }
+    frame.put(x, top, face, style)
+    frame.put(x, top + 1, name, style)
   }
-
-  draw_rules(edit frame, first_rule, rules)
-  if is_on_tour { draw_cracking_rules(edit frame, first_rule + rules.size) }
-  put_centered(
-    edit frame,
-    21,
-    "Keep two or more going to score. Silences pay best.",
-    palette.strong,
-  )
 }
 
 pub fn draw_cracking_rules(edit frame: Frame, top: Int) {
@@ -68,7 +75,7 @@ pub fn draw_cracking_rules(edit frame: Frame, top: Int) {
 
 fn draw_rules(edit frame: Frame, top: Int, lines: [(Text, Text)]) {
   for index, (sign, rule) in lines {
-    frame.put(2, top + index, sign, palette.merry)
-    frame.put(11, top + index, rule, palette.plain)
+    frame.put(sign_column, top + index, sign, palette.merry)
+    frame.put(rule_column, top + index, rule, palette.plain)
   }
 }

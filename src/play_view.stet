@@ -3,66 +3,89 @@ import extra/tui { Frame, Style }
 import ./ceremony { Beat, Ceremony, Kind, Part, clock }
 import ./game { Game, News, breath_per_trick, full_breath, max_visits }
 import ./hall_view
-import ./layout { put_centered, put_right }
+import ./layout { inner_width, margin, put_centered, put_right }
 import ./mood { Stage }
 import ./palette
 import ./wording { cracks, headline }
 
+// The rows, from the top. The last of the screen is left for the keys.
+const title_row = 0
+const words_row = title_row + 1
+const ahead_row = words_row + 1
+const noise_row = ahead_row + 1
+const hall_row = noise_row + 1
+const cracks_row = hall_row + hall_view.height
+const host_row = cracks_row + 1
+const news_row = host_row + 1
+
 // The strip of what's ahead and the noise meter both start at this column.
 const gauge_column = 7
-const beats_per_column = 3
 const meter_width = 45
 const time_bar_width = 10
 
+// This is the scale of both the strip and the bar of the host's time.
+const beats_per_column = 3
+
 fn style_of(kind: Kind) -> Style { Style { color: palette.color_of(kind), reverse: true } }
 
-table advice(stage: Stage, was_nudged: Bool) -> Str {
-  :quiver | _     => "is quivering. It isn't catching yet."
-  :titter | _     => "is tittering. Hop to pass it on!"
-  :burst  | _     => "is laughing out loud."
-  :wheeze | false => "is running out. A nudge may revive them."
-  :wheeze | true  => "is running out, and has had their nudge."
-  :held   | _     => "is holding it in, without a sound."
-  :snort  | _     => "was stifled too late, and snorts!"
+table advice(stage: Stage, was_nudged: Bool, has_receptive_friend: Bool) -> Str {
+  :quiver | _     | _     => "is quivering. It isn't catching yet."
+  :titter | _     | _     => "is tittering. Hop to pass it on!"
+  :burst  | _     | true  => "is laughing out loud. Friends catch it!"
+  :burst  | _     | false => "is laughing out loud."
+  :wheeze | false | _     => "is running out. A nudge may revive them."
+  :wheeze | true  | _     => "is running out, and has had their nudge."
+  :held   | _     | _     => "is holding it in, without a sound."
+  :snort  | _     | _     => "was stifled too late, and snorts!"
 }
 
 pub fn draw(edit frame: Frame, game: Game) {
+  draw_title(edit frame, title_row, game)
+  draw_words(edit frame, words_row, game)
+  draw_what_is_ahead(edit frame, ahead_row, game.ceremony, game.now)
+  draw_noise(edit frame, noise_row, game)
+  frame.put_frame(0, hall_row, hall_view.draw(game))
+  if cracks(game) is some(count) { put_right(edit frame, cracks_row, count, palette.merry) }
+  draw_host(edit frame, host_row, game)
+  draw_breath(edit frame, host_row, game.breath)
+  if game.outcome() is some(outcome) {
+    draw_banner(edit frame, news_row, headline(outcome))
+  } else if game.bulletin is some(shown) {
+    frame.put(margin, news_row, report(game, shown.news), palette.strong)
+  }
+}
+
+fn draw_title(edit frame: Frame, row: Int, game: Game) {
   part = game.part()
-  frame.put(1, 0, " {part.title} ", style_of(part.kind))
+  frame.put(margin, row, " {part.title} ", style_of(part.kind))
   time_left = clock(game.ceremony.total_beats() - game.now)
   progress = "Score {game.score.with_commas()}  ×{part.kind.daring}    {time_left} to go"
-  put_right(edit frame, 0, progress, palette.strong)
-  frame.put(2, 1, game.ceremony.words_at(game.now), Style { italic: true })
+  put_right(edit frame, row, progress, palette.strong)
+}
+
+// The words line up with the title, which has a space before it.
+fn draw_words(edit frame: Frame, row: Int, game: Game) {
+  frame.put(margin + 1, row, game.ceremony.words_at(game.now), Style { italic: true })
   if game.is_gaffe_open() {
     frame.append(
       if game.can_nudge() { "  ** Nudge now! **" } else { "  ** A gaffe! **" },
       palette.loud,
     )
   }
-
-  draw_what_is_ahead(edit frame, 2, game.ceremony, game.now)
-  draw_noise(edit frame, 3, game)
-  frame.put_frame(0, 4, hall_view.draw(game))
-  if cracks(game) is some(count) { put_right(edit frame, 20, count, palette.merry) }
-  draw_host(edit frame, 21, game)
-  draw_breath(edit frame, 21, game.breath)
-  if game.bulletin is some(shown) { frame.put(1, 22, report(game, shown.news), palette.strong) }
-  if game.outcome() is some(outcome) { draw_banner(edit frame, headline(outcome)) }
 }
 
-// Takes the place of the news, below the hall.
-fn draw_banner(edit frame: Frame, text: Str) {
+fn draw_banner(edit frame: Frame, row: Int, text: Str) {
   style = Style { ..palette.merry, reverse: true }
-  frame.put(1, 22, " ".repeat(frame.columns - 2), style)
-  put_centered(edit frame, 22, text, style)
+  frame.put(margin, row, " ".repeat(inner_width(frame)), style)
+  put_centered(edit frame, row, text, style)
 }
 
 // A strip that scrolls to the left, on which each part is labeled with its kind and its cover.
 // Stars mark the gaffes.
 fn draw_what_is_ahead(edit frame: Frame, row: Int, ceremony: Ceremony, now: Beat) {
-  frame.put(1, row, "Ahead", palette.faint)
+  frame.put(margin, row, "Ahead", palette.faint)
   beats = List
-    .filled_by(layout.columns - gauge_column - 1, column => now + column * beats_per_column)
+    .filled_by(layout.columns - gauge_column - margin, column => now + column * beats_per_column)
     .filter(beat => beat < ceremony.total_beats())
   var x = gauge_column
   for stretch in beats.chunks_by(beat => ceremony.part_at(beat).title) {
@@ -82,7 +105,7 @@ fn label(part: Part, room: Size) -> Text {
 
 fn draw_noise(edit frame: Frame, row: Int, game: Game) {
   (noise, cover) = (game.hall.noise(), game.part().cover)
-  frame.put(1, row, "Noise", palette.faint)
+  frame.put(margin, row, "Noise", palette.faint)
   frame.put(gauge_column, row, "█".repeat(min(noise, cover)), palette.safe)
   if noise > cover {
     frame.append("!".repeat(min(noise, meter_width) - cover), Style {
@@ -100,19 +123,13 @@ fn draw_noise(edit frame: Frame, row: Int, game: Game) {
 
 fn draw_host(edit frame: Frame, row: Int, game: Game) {
   giggle = game.hall.moods[game.host].giggle() else return
-  time_left = "■".repeat(min(giggle.left.ceil_div(3), time_bar_width))
-  frame.put(1, row, "·".repeat(time_bar_width), palette.faint)
-  frame.put(1, row, time_left, palette.merry)
-  frame.put(
-    12,
-    row,
-    "{game.hall.seating.guests[game.host].subject()} {advice(giggle.stage, giggle.was_nudged)}",
-    palette.plain,
-  )
+  time_left = "■".repeat(min(giggle.left.ceil_div(beats_per_column), time_bar_width))
+  frame.put(margin, row, "·".repeat(time_bar_width), palette.faint)
+  frame.put(margin, row, time_left, palette.merry)
 
-  if giggle.stage is :burst and game.hall.has_receptive_friend(game.host) {
-    frame.append(" Friends catch it!", palette.plain)
-  }
+  name = game.hall.seating.guests[game.host].subject()
+  words = advice(giggle.stage, giggle.was_nudged, game.hall.has_receptive_friend(game.host))
+  frame.put(margin + time_bar_width + 1, row, "{name} {words}", palette.plain)
 }
 
 fn draw_breath(edit frame: Frame, row: Int, breath: Size) {
