@@ -37,6 +37,7 @@ pub type Program {
   parts: List<Part>,
   cues: List<Cue>,  // every line of every part, so that a beat's can be found without a search
 }
+  claim every cue in @cues { cue.part_index < @parts.size }
 
 fn Program.new(
   title: Str,

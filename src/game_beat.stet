@@ -64,6 +64,8 @@ pub fn Game.tick(edit self) {
 }
 
 fn Game.handle_beat(edit self) -> News? {
+  proved require @outcome() is none
+
   @score += @points_for_this_beat()
   hushed_row = @move_usher()
   if @visits >= max_visits { return none }
@@ -101,6 +103,8 @@ fn Game.move_usher(edit self) -> Int? {
 // Moves the clock and the hall on together. If that leaves the host stony, the player carries on in
 // the nearest giggler, whose seat is returned.
 fn Game.advance(edit self, hushed_row: Int?) -> Seat? {
+  proved require @now + 1 < @ceremony.total_beats()
+
   @now += 1
   @hall.tick(@now, hushed_row)
   if @hall.moods[@host] is :giggling(_) { return none }
@@ -133,9 +137,24 @@ fn nearest_giggler(audience: Hall, from: Seat) -> Seat? {
 
 // `straight_faces` are the dignitaries who hadn't cracked before this beat.
 fn Game.pay_for_cracks(edit self, straight_faces: [Seat]) -> News? {
-  cracked = straight_faces.filter(seat => not @hall.has_straight_face(seat))
+  cracked = newly_cracked(@hall, straight_faces)
   if cracked.is_empty() { return none }
   bonus = points_per_crack * cracked.size * @part().kind.daring
   @score += bonus
   :cracked(cracked, bonus)
+}
+
+fn newly_cracked(audience: Hall, straight_faces: [Seat]) -> List<Seat> {
+  claim result.size == range_list(0, seat_count).count(
+    seat => 0 <= seat < seat_count
+      and straight_faces.has(seat)
+      and not audience.has_straight_face(seat)
+  )
+
+  var seats = List<Seat>()
+  for seat in 0..seat_count {
+    if straight_faces.has(seat) and not audience.has_straight_face(seat) { seats.push(seat) }
+  }
+
+  seats
 }

@@ -213,6 +213,11 @@ pub fn Hall.tick(edit self, now: Beat, hushed_row: Int? = none) {
       culprit = bursting_friend(@seating, before, seat, hushed_row)
     }
 
+    // A guest who is set off has a culprit.
+    prove every from in 0..seat_count {
+      if sets_off(old self, from, seat, hushed_row) { culprit is not none }
+    }
+
     if hushed_row == row_of(seat) and before[seat] is not :stony(_) {
       @moods[seat] = :stony(recovery_time)
     } else if culprit is some(from) and before[from] is :giggling(source) {
