@@ -36,13 +36,18 @@ pub type Hall {
     if @moods[seat] is :stony(left) { 1 <= left <= recovery_time }
   }
 
-  // Only a dignitary has composure, and while they have any they've never giggled.
+  // Only a dignitary has composure, and they have it just until their first laugh.
   claim every seat in 0..seat_count {
     if @composures[seat] is some(composure) {
       @seating.guests[seat].role is :dignitary and 1 <= composure.left <= 3
     }
   }
   claim every laugh in @laughs { @composures[laugh.seat] is none }
+  claim every seat in 0..seat_count {
+    if @seating.guests[seat].role is :dignitary and @composures[seat] is none {
+      any laugh in @laughs { laugh.seat == seat }
+    }
+  }
 
   claim every method { cracks_are_final(old self, self) }
   claim every method { @seating == old @seating }
@@ -72,8 +77,9 @@ pub fn Hall.new(take seating: Seating, first: Seat) -> Hall {
 
 // True of a dignitary who hasn't cracked.
 pub fn Hall.has_straight_face(self, seat: Seat) -> Bool {
-  // Other claims use this, and would otherwise share a slip in it with the code.
-  claim result == (@composures[seat] is not none)
+  // Other claims use this, so it's checked against the record, which the code doesn't look at.
+  claim result
+    == (@seating.guests[seat].role is :dignitary and every laugh in @laughs { laugh.seat != seat })
 
   @composures[seat] is not none
 }
