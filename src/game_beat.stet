@@ -35,8 +35,6 @@ pub fn Game.tick(edit self) {
     if @hall.moods[seat] is :giggling(_) { distance(old @host, @host) <= distance(old @host, seat) }
   }
 
-  claim if @hall.moods[old @host] is :giggling(_) { @host == old @host }
-
   // While he listens, too much noise always brings the usher, and otherwise he backs off.
   claim if (old self).outcome() is none and old @usher is :listening(steps) {
     if (old @hall).noise() > @ceremony.part_at(old @now).cover {

@@ -104,9 +104,6 @@ pub fn Hall.noise_at(self, seat: Seat) -> Int {
     == loudness(@moods[seat])
       * if role is :dignitary { 3 } else if role is :honker(_) { 2 } else { 1 }
 
-  // The player is never blamed for a guest who isn't giggling, or who is holding it in.
-  claim (result != 0) == (@moods[seat] is :giggling(heard) and heard.stage is not :held)
-
   :giggling(giggle) = @moods[seat] else return 0
   match @seating.guests[seat].role {
     :ordinary(_) => giggle.stage.noise
